@@ -1,0 +1,19 @@
+# Notes
+
+## Open questions about the spec
+- **What is a pleasing rhythm?** The spec doesn't say. We reward a walk that swings in and out,
+  mixes short steps with long ones and repeats itself, as the classical labyrinth does.
+- **What is a reversed duplicate?** We take it to be the same walk turned inside out: the ring order
+  read backward, with the rings counted from the center. A left-right mirror image has the same ring
+  order, so it's never counted separately.
+- **How much does a preference weigh?** We let it outrank rhythm, so rhythm decides among designs
+  that meet equally many preferences.
+
+## Rules that must always hold
+1. The path visits every ring exactly once, and leads from the entrance to the center.
+2. Turns on the same side never cross, and the path as drawn never branches or touches itself.
+3. No possible design is missed.
+4. Every design that I'm shown has all the features that I required, whatever I prefer.
+5. I'm never shown both a design and its reversal, and I never lose the better of the two.
+6. No design is ranked above a better one.
+7. The walking length that I'm told is the length of the path that's drawn.
