@@ -110,6 +110,11 @@ pub fn Design.ring_count(self) -> RingCount { @stops.size - 2 }
 // Returns the rings in the order that they're walked.
 pub fn Design.order(self) -> [Int] { @stops[1..@stops.size - 1] }
 
+// Returns how many rings each turn moves toward the center, which is negative for a move outward.
+pub fn Design.steps(self) -> List<Int> {
+  List.filled_by(@stops.size - 1, turn => @stops[turn + 1] - @stops[turn])
+}
+
 pub Design is Shown {
   fn text(self) -> Text { @order().map(ring => "{ring}").join(" ") }
 }

@@ -2,6 +2,7 @@
 import cli
 import io
 import ./designs { RingCount }
+import ./rhythm
 
 // Finds the labyrinths that can be laid out on a lawn.
 data Options {
@@ -16,7 +17,8 @@ Options is cli.Cli { rings as "-r --rings N", command as "COMMAND" }
 
 fn main() -> u8 {
   options = cli.read<Options>("labyrinths") catch e { return cli.report(e) }
-  listing = designs.all(options.rings).map(design => "{design}\n").join("")
+  listing =
+    designs.all(options.rings).map(design => "{design}: {rhythm.of(design).total()}\n").join("")
   io.write_stdout(listing) catch e { return io.report(3, "labyrinths: {e}") }
 
   0

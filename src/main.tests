@@ -5,7 +5,7 @@ fn with_tool(scene: fn()) { scenarios.run(main, autostart: false, scene) }
 
 test "lists the designs" with scenarios {
   with_tool(() => {
-    expect run_command("list --rings 3") == CommandResult { stdout: "1 2 3\n3 2 1\n" }
+    expect run_command("list --rings 3") == CommandResult { stdout: "1 2 3: 30\n3 2 1: 80\n" }
   })
 }
 
