@@ -115,6 +115,18 @@ pub fn Design.steps(self) -> List<Int> {
   List.filled_by(@stops.size - 1, turn => @stops[turn + 1] - @stops[turn])
 }
 
+// Returns the same walk turned inside out, as if it began at the center and the center were
+// outside.
+pub fn Design.reversed(self) -> Design {
+  claim result.stops.size == @stops.size
+  claim every i in 0..@stops.size {
+    result.stops[i] + @stops[@stops.size - 1 - i] == @stops.size - 1
+  }
+
+  center = @stops.size - 1
+  Design { stops: List.filled_by(@stops.size, i => center - @stops[center - i]) }
+}
+
 pub Design is Shown {
   fn text(self) -> Text { @order().map(ring => "{ring}").join(" ") }
 }

@@ -1,3 +1,5 @@
+import ./helpers
+
 // These are the open meandric numbers (OEIS A005316), which count the same thing.
 test "finds as many designs as are known to exist" {
   counts = List.filled_by(max_rings, index => all(index + 1).size)
@@ -11,6 +13,9 @@ test "finds the classical labyrinths" {
   expect all(7).any(design => "{design}" == "3 2 1 4 7 6 5")
   expect all(11).any(design => "{design}" == "5 2 3 4 1 6 11 8 9 10 7")
 }
+
+expect "{helpers.design([3, 2, 1, 4, 5]).reversed()}" == "1 2 5 4 3"
+expect "{helpers.design([3, 2, 1, 4, 7, 6, 5]).reversed()}" == "3 2 1 4 7 6 5"
 
 fn permutations(rings: Int) -> List<List<Int>> {
   if rings == 0 { return [[]] }

@@ -20,3 +20,7 @@ test "the classical labyrinth has the best rhythm of those with seven rings" {
 test "every score is from 0 to 100" {
   for other in designs.all(each(1..=11)) { expect 0 <= of(other).total() <= 100 }
 }
+
+test "a design and its reversal have the same rhythm" {
+  for other in designs.all(each(1..=11)) { expect of(other.reversed()) == of(other) }
+}
