@@ -139,3 +139,7 @@ pub proof fn visits_every_ring_once(design: Design, ring: Int) {
   prove order.all_distinct(stop => stop)
   pigeonhole_in_range(order, stop => stop, 1, order.size + 1)
 }
+
+pub proof fn reversing_twice_changes_nothing(design: Design) {
+  claim design.reversed().reversed() == design
+}

@@ -10,9 +10,7 @@ pub type Feature =
   | symmetric     // is its own reversal
 
 // Returns the name that's typed on the command line.
-pub Feature is Shown {
-  fn text(self) -> Text { @name.replace("_", "-") }
-}
+pub fn Feature.label(self) -> Text { @name.replace("_", "-") }
 
 pub fn has(design: Design, feature: Feature) -> Bool {
   order = design.order()

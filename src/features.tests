@@ -23,4 +23,4 @@ test "reversing a design swaps its features at the start for those at the end" {
   }
 }
 
-expect "{Feature.early_center}" == "early-center"
+expect Feature.early_center.label() == "early-center"

@@ -1,25 +1,41 @@
 // The command line.
 import cli
 import io
+import system
 import ./designs { RingCount }
-import ./rhythm
+import ./features { Feature }
+import ./listing
+import ./ranking { Wishes }
 
-// Finds the labyrinths that can be laid out on a lawn.
+// Finds the labyrinths that can be laid out on a lawn, and ranks them by their walking rhythm.
 data Options {
-  rings: RingCount = 7,  // how many rings, from 1 to 11
+  rings: RingCount = 7,      // how many rings, from 1 to 11
+  required: List<Feature>,   // leave out the designs that lack this feature
+  preferred: List<Feature>,  // rank the designs that have this feature first
   command: Command,
 }
 
 type Command =
-  | list  // list the designs
+  | list  // list the designs, best first
 
-Options is cli.Cli { rings as "-r --rings N", command as "COMMAND" }
+Options is cli.Cli {
+  rings as "-r --rings N", required as "--require", preferred as "--prefer", command as "COMMAND"
+}
+
+fn report(exit_code: u8, message: Str) -> u8 {
+  io.report(exit_code, "labyrinths: {system.unquoted_line(message)}")
+}
 
 fn main() -> u8 {
   options = cli.read<Options>("labyrinths") catch e { return cli.report(e) }
-  listing =
-    designs.all(options.rings).map(design => "{design}: {rhythm.of(design).total()}\n").join("")
-  io.write_stdout(listing) catch e { return io.report(3, "labyrinths: {e}") }
+  wishes = Wishes { required: options.required, preferred: options.preferred }
+  ranked = ranking.rank(options.rings, wishes)
+  if ranked.best_first.is_empty() {
+    rings = options.rings.with_noun("ring", "rings")
+    return report(1, "no design with {rings} has all the required features")
+  }
+
+  io.write_stdout(listing.text(ranked)) catch e { return report(3, "{e}") }
 
   0
 }

@@ -3,9 +3,35 @@ import server/scenarios { CommandResult, run_command }
 
 fn with_tool(scene: fn()) { scenarios.run(main, autostart: false, scene) }
 
-test "lists the designs" with scenarios {
+test "lists the designs, best first" with scenarios {
+  expected = """
+    3 designs found, 1 reversed duplicate set aside, 2 left.
+
+    Rank  Ring order  Rhythm  Features
+       1  1 4 3 2         77  early-center far-finish gentle
+       2  1 2 3 4         30  gentle symmetric
+
+    """
   with_tool(() => {
-    expect run_command("list --rings 3") == CommandResult { stdout: "1 2 3: 30\n3 2 1: 80\n" }
+    expect run_command("list --rings 4") == CommandResult { stdout: expected }
+  })
+}
+
+test "filters by what's required, and then ranks by what's preferred" with scenarios {
+  with_tool(() => {
+    lines = run_command("list -r 5 --require deep-entry --prefer gentle").stdout
+      .lines()
+      .map(line => "{line}")
+    expect lines[0]
+      == "8 designs found, 3 without a required feature, 1 reversed duplicate set aside, 4 left."
+    expect lines[3].contains("3 2 1 4 5")
+  })
+}
+
+test "says so when no design has the required features" with scenarios {
+  stderr = "labyrinths: no design with 2 rings has all the required features\n"
+  with_tool(() => {
+    expect run_command("list -r 2 --require deep-entry") == CommandResult { exit_code: 1, stderr }
   })
 }
 

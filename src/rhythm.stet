@@ -6,18 +6,24 @@ const max_sway = 40
 const max_variety = 30
 const max_echo = 30
 
-pub data Rhythm { sway: Int, variety: Int, echo: Int }
+type Sway = Int where 0 <= it <= max_sway
+type Variety = Int where 0 <= it <= max_variety
+type Echo = Int where 0 <= it <= max_echo
+
+pub data Rhythm { sway: Sway, variety: Variety, echo: Echo }
 
 // Returns a score from 0 to 100.
 pub fn Rhythm.total(self) -> Int { @sway + @variety + @echo }
 
 pub fn of(design: Design) -> Rhythm {
+  claim never panics
+
   steps = design.steps()
   Rhythm { sway: sway(steps), variety: variety(steps), echo: echo(steps) }
 }
 
 // Rewards swinging in and out. Each run of three steps in one direction costs its share.
-fn sway(steps: [Int]) -> Int {
+fn sway(steps: [Int]) -> Sway {
   runs = steps.size - 2
   if runs == 0 { return 0 }  // A single ring has nowhere to swing to.
 
@@ -31,14 +37,14 @@ fn sway(steps: [Int]) -> Int {
 }
 
 // Rewards an even mix of steps to the next ring and steps that go further.
-fn variety(steps: [Int]) -> Int {
+fn variety(steps: [Int]) -> Variety {
   short = steps.count(step => step.abs() == 1)
   max_variety * min(short, steps.size - short) / (steps.size / 2)
 }
 
 // Rewards a phrase that comes again. It tries each length of phrase up to half the walk, and scores
 // the one for which the largest share of steps repeat the phrase before.
-fn echo(steps: [Int]) -> Int {
+fn echo(steps: [Int]) -> Echo {
   var best = 0
   for phrase in 1..=steps.size / 2 {
     var repeated = 0

@@ -3,4 +3,4 @@
 set -eu
 
 "$PROGRAM" list --rings 11 > list.txt
-test "$(wc -l < list.txt)" -eq 1828
+grep -q "^1,828 designs found" list.txt
