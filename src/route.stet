@@ -2,18 +2,27 @@
 //
 // Distances are in pitches. A pitch is the distance from the middle of one ring to the middle of
 // the next. The labyrinth's center is at (0, 0), and y grows toward the entrance.
+import math { tau }
 import ./designs { Design }
-import ./turns
+import ./turns { Turn }
 
 pub data Point { x: F64, y: F64 }
 
 pub fn Point.distance_to(self, other: Point) -> F64 { (other.x - @x).hypot(other.y - @y) }
 
-pub type Piece = | line(from: Point, to: Point)
+fn Point.angle_to(self, other: Point) -> F64 { (other.y - @y).atan2(other.x - @x) }
+
+const origin = Point { x: 0.0, y: 0.0 }
+
+// Angles are in radians, and grow clockwise as seen from above.
+pub data Arc { center: Point, radius: F64, start: F64, sweep: F64 }
+
+pub type Piece = line(from: Point, to: Point) | arc(Arc)
 
 pub fn Piece.length(self) -> F64 {
   match self {
     :line(from, to) => from.distance_to(to)
+    :arc(arc) => arc.radius * arc.sweep.abs()
   }
 }
 
@@ -23,6 +32,13 @@ pub fn Piece.point_at(self, fraction: F64) -> Point {
     :line(from, to) => Point {
       x: from.x + (to.x - from.x) * fraction,
       y: from.y + (to.y - from.y) * fraction,
+    }
+    :arc(arc) => {
+      angle = arc.start + arc.sweep * fraction
+      Point {
+        x: arc.center.x + arc.radius * angle.cos(),
+        y: arc.center.y + arc.radius * angle.sin(),
+      }
     }
   }
 }
@@ -36,7 +52,16 @@ pub fn Route.length(self) -> F64 { @pieces.sum(piece => piece.length()) }
 // ring is at 2, which leaves room for a clearing, and for the lanes of the turns next to it.
 pub fn radius(design: Design, stop: Int) -> F64 { F64(design.ring_count() + 2 - stop) }
 
-pub fn square(design: Design) -> Route {
+pub type Form = round | square
+
+pub fn of(design: Design, form: Form) -> Route {
+  match form {
+    :round => round(design)
+    :square => square(design)
+  }
+}
+
+fn square(design: Design) -> Route {
   all_turns = turns.of(design)
   var corners = List<Point>()
   for turn in all_turns {
@@ -50,6 +75,59 @@ pub fn square(design: Design) -> Route {
     corners.extend([Point { x, y }, Point { x, y: -y }, Point { x: -x, y: -y }, Point { x: -x, y }])
   }
 
-  corners.push(Point { x: 0.0, y: 0.0 })
+  corners.push(origin)
   Route { pieces: List.filled_by(corners.size - 1, at => :line(corners[at], corners[at + 1])) }
+}
+
+fn round(design: Design) -> Route {
+  all_turns = turns.of(design)
+  lane = F64(all_turns[0].lane(all_turns))
+  var at = Point { x: lane, y: (radius(design, 0).powi(2) - lane.powi(2)).sqrt() }
+  var pieces = List<Piece>()
+  for index, ring in design.order() {
+    arriving = all_turns[index]
+    on = bend(design, ring, arriving, all_turns)
+    off = bend(design, ring, all_turns[index + 1], all_turns)
+
+    // The entrance is at the bottom, so a walker who sets out on the left goes clockwise.
+    clockwise = arriving.side is :left
+    pieces.push(:line(at, on.on_lane))
+    pieces.push(arc(on.center, on.on_lane, on.on_ring, clockwise == on.is_inside_ring))
+    pieces.push(arc(origin, on.on_ring, off.on_ring, clockwise))
+    pieces.push(arc(off.center, off.on_ring, off.on_lane, clockwise == off.is_inside_ring))
+    at = off.on_lane
+  }
+
+  pieces.push(:line(at, origin))
+  Route { pieces }
+}
+
+// The curve that joins a turn's lane to one of its rings. It's part of a circle that touches both.
+data Bend { center: Point, on_lane: Point, on_ring: Point, is_inside_ring: Bool }
+
+fn bend(design: Design, ring: Int, turn: Turn, all_turns: [Turn]) -> Bend {
+  // Each nested turn widens the bend by a pitch, so that they all curve around the same point.
+  size = 0.5 + F64(turn.nested_at(ring, all_turns))
+  is_inside_ring = ring == turn.outer()
+  ring_radius = radius(design, ring)
+  from_origin = if is_inside_ring { ring_radius - size } else { ring_radius + size }
+
+  lane = F64(turn.lane(all_turns))
+  x = lane + size * F64(turn.side.sign)
+  y = (from_origin.powi(2) - x.powi(2)).sqrt()
+  scale = ring_radius / from_origin
+  Bend {
+    center: Point { x, y },
+    on_lane: Point { x: lane, y },
+    on_ring: Point { x: x * scale, y: y * scale },
+    is_inside_ring,
+  }
+}
+
+fn arc(center: Point, from: Point, to: Point, clockwise: Bool) -> Piece {
+  start = center.angle_to(from)
+  var sweep = center.angle_to(to) - start
+  if clockwise and sweep < 0.0 { sweep += tau }
+  if not clockwise and sweep > 0.0 { sweep -= tau }
+  :arc(Arc { center, radius: center.distance_to(from), start, sweep })
 }

@@ -46,3 +46,95 @@ test "a square route passes behind the center once on each ring, in the design's
     expect behind.map(((_, y)) => rings + 2 + y) == design.order()
   }
 }
+
+const tolerance = 0.000001
+
+// Returns the direction of travel, as a step of length 1.
+fn Piece.heading(self, fraction: F64) -> Point {
+  (from, to) = (@point_at(fraction - tolerance), @point_at(fraction + tolerance))
+  length = from.distance_to(to)
+  Point { x: (to.x - from.x) / length, y: (to.y - from.y) / length }
+}
+
+test "a round route runs from the edge to the center, with no gap or kink" {
+  rings = each(1..=11)
+  for design in designs.all(rings) {
+    // The two bends of a hairpin meet, and leave no lane between them.
+    pieces = round(design).pieces.filter(piece => piece.length() != 0.0)
+    expect (pieces[0].point_at(0.0).distance_to(origin) - F64(rings + 2)).abs() < tolerance
+    expect pieces[pieces.size - 1].point_at(1.0) == origin
+    for at in 1..pieces.size {
+      expect pieces[at - 1].point_at(1.0).distance_to(pieces[at].point_at(0.0)) < tolerance
+      expect pieces[at - 1].heading(1.0).distance_to(pieces[at].heading(0.0)) < tolerance
+    }
+  }
+}
+
+const spacing = 0.25
+
+// Returns points at equal distances along a route.
+fn footsteps(route: Route) -> List<Point> {
+  var points = List<Point>(), along = 0.0
+  for piece in route.pieces {
+    length = piece.length()
+    while along < length {
+      points.push(piece.point_at(along / length))
+      along += spacing
+    }
+
+    along -= length
+  }
+
+  points
+}
+
+test "a round route passes behind the center once on each ring, in the design's order" {
+  rings = each(1..=11)
+  for design in designs.all(rings) {
+    points = footsteps(round(design))
+    var behind = List<Int>()
+    for at in 1..points.size {
+      if points[at].y < 0.0 and (points[at].x < 0.0) != (points[at - 1].x < 0.0) {
+        behind.push(rings + 2 + points[at].cell().1)
+      }
+    }
+
+    expect behind == design.order()
+  }
+}
+
+// A path is narrower than a pitch, so this leaves grass between any two parts of it.
+test "a round route stays a pitch away from itself, the clearing and the edge" {
+  set_time_limit(120s)
+  rings = each(1..=11)
+  for design in designs.all(rings) {
+    points = footsteps(round(design))
+    for at, point in points {
+      from_origin = point.distance_to(origin)
+      is_on_way_in = at < 8
+      is_on_way_to_center = at >= points.size - 12
+      expect is_on_way_in or from_origin < F64(rings + 1) + tolerance
+      expect is_on_way_to_center or from_origin > 2.0 - tolerance
+
+      // Going around the tightest bend takes seven footsteps.
+      var later = at + 7
+      while later < points.size {
+        apart = point.distance_to(points[later])
+        expect apart > 1.0 - tolerance
+
+        // None of these is nearer.
+        later += 1 + ((apart - 1.0) / spacing).to_int_clamped(0, points.size)
+      }
+    }
+  }
+}
+
+// One ring of radius 2 is walked between two bends of radius 0.5, whose centers are at (-1.5, 2)
+// and (0.5, sqrt(2)). The way in starts at (-1, sqrt(8)).
+test "the length of the smallest round route, worked out by hand" {
+  (angle_on, angle_off) = ((1.5 / 2.5).asin(), (0.5 / 1.5).asin())
+  lanes = (8.0.sqrt() - 2.0) + 2.0.sqrt()
+  bends = 0.5 * (tau / 4.0 - angle_on) + 0.5 * (tau / 4.0 + angle_off)
+  ring = 2.0 * (tau - angle_on - angle_off)
+  expect (round(designs.all(1)[0]).length() - (lanes + bends + ring)).abs() < tolerance
+}

@@ -36,3 +36,16 @@ pub fn Turn.lane(self, turns: [Turn]) -> Int {
     :right => depth
   }
 }
+
+// Returns how many turns lie snugly inside this one at one of its ends, each beginning on the ring
+// next to the last. Together they go around the same corner.
+pub fn Turn.nested_at(self, stop: Int, turns: [Turn]) -> Int {
+  same_side = turns.filter(other => other.side == @side)
+  is_outer = stop == @outer()
+  ends = same_side.map(other => if is_outer { other.outer() } else { other.inner() })
+  direction = if is_outer { 1 } else { -1 }
+
+  var nested = 0
+  while ends.has(stop + direction * (nested + 1)) { nested += 1 }
+  nested
+}
