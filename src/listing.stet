@@ -1,21 +1,25 @@
 // Writes a ranking as a table of plain text.
 import unicode
 import ./features
+import ./lawn { Lawn, length_text }
 import ./ranking { Ranking }
 import ./rhythm
 
-pub fn text(ranked: Ranking) -> Text {
-  var rows: List<List<Text>> = [["Rank", "Ring order", "Rhythm", "Features"]]
+pub fn text(ranked: Ranking, site: Lawn) -> Text {
+  var rows: List<List<Text>> = [["Rank", "Ring order", "Rhythm", "Round", "Square", "Features"]]
   for index, design in ranked.best_first {
     rows.push([
       "{index + 1}",
       "{design}",
       "{rhythm.of(design).total()}",
+      length_text(site.walking_length(design, :round)),
+      length_text(site.walking_length(design, :square)),
       features.of(design).map(feature => feature.label()).join(" "),
     ])
   }
 
-  "{summary(ranked)}\n\n{unicode.format_table(rows, [:right, :left, :right, :left])}"
+  body = unicode.format_table(rows, [:right, :left, :right, :right, :right, :left])
+  "{summary(ranked)}\n{site.describe(ranked.rings)}\n\n{body}"
 }
 
 fn summary(ranked: Ranking) -> Text {

@@ -6,14 +6,16 @@ fn with_tool(scene: fn()) { scenarios.run(main, autostart: false, scene) }
 test "lists the designs, best first" with scenarios {
   expected = """
     3 designs found, 1 reversed duplicate set aside, 2 left.
+    A path 0.75 m wide, with 0.25 m of grass between rings, needs a lawn 12.0 m across.
 
-    Rank  Ring order  Rhythm  Features
-       1  1 4 3 2         77  early-center far-finish gentle
-       2  1 2 3 4         30  gentle symmetric
+    Rank  Ring order  Rhythm   Round   Square  Features
+       1  1 4 3 2         77  85.0 m  114.0 m  early-center far-finish gentle
+       2  1 2 3 4         30  87.9 m  114.0 m  gentle symmetric
 
     """
   with_tool(() => {
-    expect run_command("list --rings 4") == CommandResult { stdout: expected }
+    expect run_command("list --rings 4 --width 0.75 --gap 0.25")
+      == CommandResult { stdout: expected }
   })
 }
 
@@ -24,7 +26,7 @@ test "filters by what's required, and then ranks by what's preferred" with scena
       .map(line => "{line}")
     expect lines[0]
       == "8 designs found, 3 without a required feature, 1 reversed duplicate set aside, 4 left."
-    expect lines[3].contains("3 2 1 4 5")
+    expect lines[4].contains("3 2 1 4 5")
   })
 }
 
@@ -41,5 +43,14 @@ test "refuses a number of rings that's out of range" with scenarios {
     refusal = run_command("list --rings {rings}")
     expect refusal.exit_code == 2 and refusal.stdout == ""
     expect refusal.stderr.contains("has to be from 1 to 11")
+  })
+}
+
+test "refuses a width or a gap that isn't a positive number of whole millimeters" with scenarios {
+  option = each("--width", "--gap")
+  value = each("0", "-1", "0.0001", "nan", "wide")
+  with_tool(() => {
+    refusal = run_command("list {option} {value}")
+    expect refusal.exit_code == 2 and refusal.stdout == "" and refusal.stderr.contains(option)
   })
 }

@@ -32,6 +32,7 @@ fn Wishes.sets_aside(self, design: Design) -> Bool {
 }
 
 pub data Ranking {
+  rings: RingCount,
   possible: Size,            // how many designs have this many rings
   allowed: Size,             // how many of those have the required features
   best_first: List<Design>,  // those that are left once reversed duplicates are set aside
@@ -104,7 +105,7 @@ pub fn rank(rings: RingCount, wishes: Wishes) -> Ranking {
     prove design.reversed().ring_count() == rings
   }
 
-  Ranking { possible: possible.size, allowed: allowed.size, best_first }
+  Ranking { rings, possible: possible.size, allowed: allowed.size, best_first }
 }
 
 fn Wishes.sorted(self, unsorted: [Design]) -> List<Design> {

@@ -3,7 +3,7 @@
 // Distances are in pitches. A pitch is the distance from the middle of one ring to the middle of
 // the next. The labyrinth's center is at (0, 0), and y grows toward the entrance.
 import math { tau }
-import ./designs { Design }
+import ./designs { Design, RingCount }
 import ./turns { Turn }
 
 pub data Point { x: F64, y: F64 }
@@ -50,7 +50,7 @@ pub fn Route.length(self) -> F64 { @pieces.sum(piece => piece.length()) }
 
 // Returns how far a ring is from the center. For stop 0, that's the edge of the lawn. The innermost
 // ring is at 2, which leaves room for a clearing, and for the lanes of the turns next to it.
-pub fn radius(design: Design, stop: Int) -> F64 { F64(design.ring_count() + 2 - stop) }
+pub fn radius(rings: RingCount, stop: Int) -> F64 { F64(rings + 2 - stop) }
 
 pub type Form = round | square
 
@@ -62,14 +62,15 @@ pub fn of(design: Design, form: Form) -> Route {
 }
 
 fn square(design: Design) -> Route {
+  rings = design.ring_count()
   all_turns = turns.of(design)
   var corners = List<Point>()
   for turn in all_turns {
     lane = F64(turn.lane(all_turns))
-    corners.push(Point { x: lane, y: radius(design, turn.from) })
-    if turn.to > design.ring_count() { break }
+    corners.push(Point { x: lane, y: radius(rings, turn.from) })
+    if turn.to > rings { break }
 
-    y = radius(design, turn.to)
+    y = radius(rings, turn.to)
     x = y * F64(turn.side.sign)
     corners.push(Point { x: lane, y })
     corners.extend([Point { x, y }, Point { x, y: -y }, Point { x: -x, y: -y }, Point { x: -x, y }])
@@ -80,14 +81,15 @@ fn square(design: Design) -> Route {
 }
 
 fn round(design: Design) -> Route {
+  rings = design.ring_count()
   all_turns = turns.of(design)
   lane = F64(all_turns[0].lane(all_turns))
-  var at = Point { x: lane, y: (radius(design, 0).powi(2) - lane.powi(2)).sqrt() }
+  var at = Point { x: lane, y: (radius(rings, 0).powi(2) - lane.powi(2)).sqrt() }
   var pieces = List<Piece>()
   for index, ring in design.order() {
     arriving = all_turns[index]
-    on = bend(design, ring, arriving, all_turns)
-    off = bend(design, ring, all_turns[index + 1], all_turns)
+    on = bend(rings, ring, arriving, all_turns)
+    off = bend(rings, ring, all_turns[index + 1], all_turns)
 
     // The entrance is at the bottom, so a walker who sets out on the left goes clockwise.
     clockwise = arriving.side is :left
@@ -105,11 +107,11 @@ fn round(design: Design) -> Route {
 // The curve that joins a turn's lane to one of its rings. It's part of a circle that touches both.
 data Bend { center: Point, on_lane: Point, on_ring: Point, is_inside_ring: Bool }
 
-fn bend(design: Design, ring: Int, turn: Turn, all_turns: [Turn]) -> Bend {
+fn bend(rings: RingCount, ring: Int, turn: Turn, all_turns: [Turn]) -> Bend {
   // Each nested turn widens the bend by a pitch, so that they all curve around the same point.
   size = 0.5 + F64(turn.nested_at(ring, all_turns))
   is_inside_ring = ring == turn.outer()
-  ring_radius = radius(design, ring)
+  ring_radius = radius(rings, ring)
   from_origin = if is_inside_ring { ring_radius - size } else { ring_radius + size }
 
   lane = F64(turn.lane(all_turns))

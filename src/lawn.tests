@@ -1,0 +1,7 @@
+const site = Lawn { path_width: 1.25, gap: 0.25 }
+
+// With one ring, the square route takes 18 steps of 1.5 m: 1 in, 15 around and 2 to the center.
+expect site.walking_length(designs.all(1)[0], :square) == 27.0
+
+expect site.describe(7)
+  == "A path 1.25 m wide, with 0.25 m of grass between rings, needs a lawn 27.0 m across."
