@@ -13,6 +13,9 @@ fn meters(width: Width) -> F64 { F64(width.units) / 1000.0 }
 
 pub fn Lawn.pitch(self) -> F64 { meters(@path_width) + meters(@gap) }
 
+// Returns the fraction of a pitch that the path takes up.
+pub fn Lawn.path_share(self) -> F64 { meters(@path_width) / @pitch() }
+
 // Returns the length of the path's middle line, from the edge of the lawn to the very center.
 pub fn Lawn.walking_length(self, design: Design, form: Form) -> F64 {
   route.of(design, form).length() * @pitch()

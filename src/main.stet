@@ -6,7 +6,8 @@ import ./designs { RingCount }
 import ./features { Feature }
 import ./lawn { Lawn, Width }
 import ./listing
-import ./ranking { Wishes }
+import ./ranking { Ranking, Wishes }
+import ./sheet
 
 // Finds the labyrinths that can be laid out on a lawn, and ranks them by their walking rhythm.
 data Options {
@@ -15,11 +16,22 @@ data Options {
   gap: Width = 0.3,          // how wide the grass between rings is, in meters
   required: List<Feature>,   // leave out the designs that lack this feature
   preferred: List<Feature>,  // rank the designs that have this feature first
+  out: cli.File?,            // save to this file, and don't print
   command: Command,
 }
 
 type Command =
-  | list  // list the designs, best first
+  | list        // list the designs, best first
+  | draw(Draw)  // draw the best designs as SVG, in round and square forms
+
+type Positive = Int where it >= 1, "has to be at least 1"
+
+data Draw {
+  top: Positive = 3,   // how many designs to draw
+  from: Positive = 1,  // the rank of the first design to draw
+}
+
+Draw is cli.Cli { top as "-n --top N", from as "--from RANK" }
 
 Options is cli.Cli {
   rings as "-r --rings N",
@@ -27,24 +39,46 @@ Options is cli.Cli {
   gap as "--gap METERS",
   required as "--require",
   preferred as "--prefer",
+  out as "-o --out FILE",
   command as "COMMAND"
 }
 
-fn report(exit_code: u8, message: Str) -> u8 {
-  io.report(exit_code, "labyrinths: {system.unquoted_line(message)}")
+type NothingToShow { message: Text }
+
+fn drawing(ranked: Ranking, draw: Draw, site: Lawn) -> Text {
+  last_rank = ranked.best_first.size
+  if draw.from > last_rank {
+    fail NothingToShow { message: "there's no design at rank {draw.from}: the last is {last_rank}" }
+  }
+
+  chosen = ranked.best_first[draw.from - 1..].first_items(draw.top)
+  sheet.draw(ranked.rings, chosen, draw.from, site)
 }
 
-fn main() -> u8 {
-  options = cli.read<Options>("labyrinths") catch e { return cli.report(e) }
+fn output(options: Options) -> Text {
   wishes = Wishes { required: options.required, preferred: options.preferred }
   ranked = ranking.rank(options.rings, wishes)
   if ranked.best_first.is_empty() {
     rings = options.rings.with_noun("ring", "rings")
-    return report(1, "no design with {rings} has all the required features")
+    fail NothingToShow { message: "no design with {rings} has all the required features" }
   }
 
   site = Lawn { path_width: options.width, gap: options.gap }
-  io.write_stdout(listing.text(ranked, site)) catch e { return report(3, "{e}") }
+  match options.command {
+    :list => listing.text(ranked, site)
+    :draw(draw) => drawing(ranked, draw, site)
+  }
+}
+
+fn main() -> u8 {
+  options = cli.read<Options>("labyrinths") catch e { return cli.report(e) }
+  text = output(options) catch e {
+    return io.report(1, "labyrinths: {system.unquoted_line(e.message)}")
+  }
+
+  io.save_or_print(options.out?.path(), add => add(text)) catch e {
+    return io.report(3, "labyrinths: {e}")
+  }
 
   0
 }

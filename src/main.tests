@@ -1,5 +1,5 @@
 // These tests run the real main on a simulated machine.
-import server/scenarios { CommandResult, run_command }
+import server/scenarios { CommandResult, read_file, run_command }
 
 fn with_tool(scene: fn()) { scenarios.run(main, autostart: false, scene) }
 
@@ -52,5 +52,53 @@ test "refuses a width or a gap that isn't a positive number of whole millimeters
   with_tool(() => {
     refusal = run_command("list {option} {value}")
     expect refusal.exit_code == 2 and refusal.stdout == "" and refusal.stderr.contains(option)
+  })
+}
+
+// Returns the ranks that head the rows of a sheet.
+fn ranks_drawn(arguments: Str) -> List<Text> {
+  svg = run_command("draw {arguments}").stdout
+  svg.split_text(">No. ").list()[1..].map(rest => "{rest.cut('<').0}")
+}
+
+test "draws the ranks that are asked for, as far as they go" with scenarios {
+  with_tool(() => {
+    expect ranks_drawn("") == ["1", "2", "3"]
+    expect ranks_drawn("--from 5 --top 2") == ["5", "6"]
+    expect ranks_drawn("--rings 4 --from 2 --top 9223372036854775807") == ["2"]
+    expect run_command("draw --top 0").exit_code == 2
+    expect run_command("draw --from 0").exit_code == 2
+  })
+}
+
+test "draws the design that's listed at the same rank" with scenarios {
+  with_tool(() => {
+    svg = run_command("draw --rings 4 --width 0.75 --gap 0.25 --from 2").stdout
+    expect svg.contains(">1 2 3 4<") and not svg.contains(">1 4 3 2<")
+    expect svg.contains(">87.9 m to the center, in round form<")
+    expect svg.contains(">114.0 m to the center, in square form<")
+  })
+}
+
+test "saves what it would have printed" with scenarios {
+  command = each("list", "draw")
+  with_tool(() => {
+    expect run_command("{command} --out saved") == CommandResult {}
+    expect read_file("saved") == run_command(command).stdout
+  })
+}
+
+test "saves nothing when there's nothing to draw" with scenarios {
+  stderr = "labyrinths: there's no design at rank 3: the last is 2\n"
+  with_tool(() => {
+    expect run_command("draw -r 4 --from 3 -o plan.svg") == CommandResult { exit_code: 1, stderr }
+    expect read_file("plan.svg") is none
+  })
+}
+
+test "says so when it can't save" with scenarios {
+  with_tool(() => {
+    failure = run_command("draw --out missing/plan.svg")
+    expect failure.exit_code == 3 and failure.stderr.contains("no such file or folder")
   })
 }
