@@ -5,6 +5,7 @@ svg { font-size: 19px }
 .rank { fill: #b4552d }
 .order { font-size: 23px }
 .note { font-size: 17px; fill: #5f6b58 }
+.small { font-size: 14px; fill: #5f6b58 }
 .caption, .ring { text-anchor: middle }
 .ring text { font-family: sans-serif }
 .paper { fill: #fcfaf4 }
@@ -13,5 +14,6 @@ svg { font-size: 19px }
 .accent { fill: #b4552d }
 .walk { fill: none; stroke: #ecdcb4 }
 .rosette { fill: #dcc590 }
+.trace { fill: none; stroke: #4d7c45; stroke-width: 2.5 }
 .rule { fill: none; stroke: #d9d5c4 }
 </style>

@@ -1,5 +1,6 @@
 // Lays out an SVG sheet, with a row for each design.
 import markup
+import ./chart
 import ./designs { Design, RingCount }
 import ./features
 import ./figure { number }
@@ -54,13 +55,16 @@ fn row(design: Design, rank: Int, site: Lawn) -> Html {
 fn description(design: Design, rank: Int) -> Html {
   var found = List<Html>()
   for index, feature in features.of(design) {
-    found.push("<text class='note' y='{200 + 24 * index}'>{feature.label()}</text>")
+    found.push("<text class='note' y='{496 + 24 * index}'>{feature.label()}</text>")
   }
 
+  score = rhythm.of(design)
   """
     <text class="title rank" y="72">No. {rank}</text>
     <text class="order" y="112">{design}</text>
-    <text y="156">Rhythm {rhythm.of(design).total()} of 100</text>
+    <g transform="translate(0 164)">{chart.draw(design)}</g>
+    <text y="428">Rhythm {score.total()} of 100</text>
+    <text class="small" y="452">sway {score.sway}, variety {score.variety}, echo {score.echo}</text>
     {found}
     """
 }
