@@ -63,8 +63,10 @@ fn ring_numbers(design: Design, pitch: F64) -> Html {
   font_size = min(0.55 * pitch, 16.0)
   var labels = List<Html>()
   for ring in design.order() {
-    baseline = 0.35 * font_size - pitch * route.radius(design.ring_count(), ring)
-    labels.push("<text y='{number(baseline)}'>{ring}</text>")
+    // The disk keeps the number readable where the path is narrower than it is.
+    y = -pitch * route.radius(design.ring_count(), ring)
+    labels.push("<circle class='sand' cy='{number(y)}' r='{number(0.6 * font_size)}'/>")
+    labels.push("<text y='{number(y + 0.35 * font_size)}'>{ring}</text>")
   }
 
   "<g class='ring' font-size='{number(font_size)}'>{labels}</g>"

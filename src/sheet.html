@@ -3,7 +3,7 @@ text { font-family: Georgia, "DejaVu Serif", serif; fill: #2b3a28 }
 svg { font-size: 19px }
 .title { font-size: 38px }
 .rank { fill: #b4552d }
-.order { font-size: 23px }
+.order { font-size: 22px; word-spacing: 3px }
 .note { font-size: 17px; fill: #5f6b58 }
 .small { font-size: 14px; fill: #5f6b58 }
 .caption, .ring { text-anchor: middle }
