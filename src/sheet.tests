@@ -8,24 +8,33 @@ fn between(svg: Str, opening: Str, closing: Str) -> List<Text> {
 
 fn read_number(text: Str) -> F64 { text.to_float() else panic("it's a number") }
 
-// Returns the length of an SVG path, which has to be one unbroken stroke that ends at (0, 0).
+// Returns the length of an SVG path, which has to be one unbroken stroke that ends at (0, 0). Each
+// arc has to set out in the direction that the walker is facing, so none can bulge the wrong way.
 fn measure(data: Str) -> F64 {
   words = data.words().list()
   expect words[0] == "M"
 
   var x = read_number(words[1]), y = read_number(words[2]), at = 3, length = 0.0
+  var heading = 0.0
   while at < words.size {
     is_arc = words[at] == "A"
     expect is_arc or words[at] == "L"
     next = at + if is_arc { 8 } else { 3 }
     (to_x, to_y) = (read_number(words[next - 2]), read_number(words[next - 1]))
     chord = (to_x - x).hypot(to_y - y)
+    direction = (to_y - y).atan2(to_x - x)
     if is_arc {
       expect words[at + 4] == "0"  // It goes the short way around.
       radius = read_number(words[at + 1])
-      length += 2.0 * radius * (chord / radius / 2.0).asin()
-    } else {
+      half_sweep = (chord / radius / 2.0).asin()
+      length += 2.0 * radius * half_sweep
+
+      veer = if words[at + 5] == "1" { half_sweep } else { -half_sweep }
+      expect (direction - veer - heading).cos() > 0.999
+      heading = direction + veer
+    } else if chord > 0.0 {
       length += chord
+      heading = direction
     }
 
     x = to_x
