@@ -136,7 +136,6 @@ pub proof fn visits_every_ring_once(design: Design, ring: Int) {
   claim design.order().count_of(ring) == 1
 
   order = design.order()
-  prove order.all_distinct(stop => stop)
   pigeonhole_in_range(order, stop => stop, 1, order.size + 1)
 }
 

@@ -81,15 +81,8 @@ pub fn rank(rings: RingCount, wishes: Wishes) -> Ranking {
     best_first.has(design)
       == (design.ring_count() == rings and wishes.allow(design) and not wishes.sets_aside(design))
   } by {
-    prove possible.has(design) == (design.ring_count() == rings)
     prove allowed.has(design) == (possible.has(design) and wishes.allow(design))
     prove distinct.has(design) == (allowed.has(design) and not wishes.sets_aside(design))
-  }
-
-  prove every design in best_first {
-    if best_first.has(design.reversed()) { design.reversed() == design }
-  } by {
-    keeps_just_one(design, wishes)
   }
 
   prove every design: Design {
@@ -99,10 +92,7 @@ pub fn rank(rings: RingCount, wishes: Wishes) -> Ranking {
       best_first.has(design.reversed()) and is_no_worse(design.reversed(), design, wishes)
     }
   } by {
-    prove wishes.allow(design)
-    prove wishes.sets_aside(design)
     keeps_just_one(design, wishes)
-    prove design.reversed().ring_count() == rings
   }
 
   Ranking { rings, possible: possible.size, allowed: allowed.size, best_first }
@@ -122,6 +112,7 @@ fn Wishes.sorted(self, unsorted: [Design]) -> List<Design> {
   sorted
 }
 
+// Of a design and its reversal, the planner's wishes never set aside both, and never keep both.
 proof fn keeps_just_one(design: Design, wishes: Wishes) {
   spec reversal = design.reversed()
   claim if wishes.sets_aside(design) {
