@@ -17,3 +17,17 @@
 5. I'm never shown both a design and its reversal, and I never lose the better of the two.
 6. No design is ranked above a better one.
 7. The walking length that I'm told is the length of the path that's drawn.
+
+## Other rules
+- Designs that tie are ranked in the numerical order of their rings, and that also decides which of
+  two equally good reversals stays.
+- A preference that's given twice counts once.
+- Each part of the rhythm score is rounded down.
+- A walking length is one way, along the middle of the path, from the edge of the lawn to the very
+  center. It's shown to 0.1 m.
+- The square form's path fills its square, so it's equally long for all designs with as many rings.
+- The clearing at the center is three paths and two gaps across. The grass outside ring 1 is a gap
+  and half a path wide.
+- Widths are in meters, to the millimeter, and have to be more than 0.
+- `draw` draws fewer than `--top` if the ranking ends first. If there's nothing to show, no file is
+  written. Otherwise `--out` replaces the file.
