@@ -65,6 +65,6 @@ Proved, of the ring orders and their ranking:
 Finding a design's features, counting the preferences that it meets and scoring its rhythm are only
 tested. So are the command line, the printed list, and that no design is listed twice.
 
-The geometry is only tested, but on all 2,818 designs and in both forms: the path is unbroken, takes
+The geometry is only tested, but on all 2,780 designs and in both forms: the path is unbroken, takes
 the rings in order and keeps clear of itself, and the walking length beside it is that of the SVG's
 path.
