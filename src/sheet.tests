@@ -1,74 +1,51 @@
 // These tests read the SVG back, and measure it as a planner with a ruler would.
 import ./designs
+import ./svg { Element, Point, read_number }
 
-// Returns each piece of text that lies between these two.
-fn between(svg: Str, opening: Str, closing: Str) -> List<Text> {
-  svg.split_text(opening).list()[1..].map(rest => "{rest.cut_text(closing).0}")
-}
-
-fn read_number(text: Str) -> F64 { text.to_float() else panic("it's a number") }
-
-// Returns the length of an SVG path, which has to be one unbroken stroke that ends at (0, 0). Each
-// arc has to set out in the direction that the walker is facing, so none can bulge the wrong way.
-fn measure(data: Str) -> F64 {
-  words = data.words().list()
-  expect words[0] == "M"
-
-  var x = read_number(words[1]), y = read_number(words[2]), at = 3, length = 0.0
+// Returns the length of a path, which has to end at (0, 0). Each arc has to set out in the
+// direction that the walker is facing, so none can bulge the wrong way.
+fn measure(path: svg.Stroke) -> F64 {
   var heading = 0.0
-  while at < words.size {
-    is_arc = words[at] == "A"
-    expect is_arc or words[at] == "L"
-    next = at + if is_arc { 8 } else { 3 }
-    (to_x, to_y) = (read_number(words[next - 2]), read_number(words[next - 1]))
-    chord = (to_x - x).hypot(to_y - y)
-    direction = (to_y - y).atan2(to_x - x)
-    if is_arc {
-      expect words[at + 4] == "0"  // It goes the short way around.
-      radius = read_number(words[at + 1])
-      half_sweep = (chord / radius / 2.0).asin()
-      length += 2.0 * radius * half_sweep
-
-      veer = if words[at + 5] == "1" { half_sweep } else { -half_sweep }
-      expect (direction - veer - heading).cos() > 0.999
-      heading = direction + veer
-    } else if chord > 0.0 {
-      length += chord
-      heading = direction
-    }
-
-    x = to_x
-    y = to_y
-    at = next
+  for segment in path.segments {
+    if segment.curvature != 0.0 { expect (segment.heading - heading).cos() > 0.999 }
+    heading = segment.final_heading()
   }
 
-  expect x == 0.0 and y == 0.0
-  length
+  expect path.end() == Point { x: 0.0, y: 0.0 }
+  path.length()
+}
+
+// Returns the number of meters that a piece of text begins with.
+fn meters_in(text: Str) -> F64 { read_number(text.cut_text(" m ").0) }
+
+fn meters_across(sheet: Element) -> F64 {
+  note = sheet.only("text.note").text
+  meters_in(note.cut_text("needs a lawn ").1 else panic("the note gives the lawn's size"))
 }
 
 test "the widths and the walking lengths are those of the paths as drawn" {
   set_time_limit(120s)
   rings = each(1..=11)
   for design in designs.all(rings) {
-    svg = draw(rings, [design], 1, Lawn { path_width: 0.75, gap: 0.25 })
-    across = read_number(between(svg, "needs a lawn ", " m")[0])
-    expect between(svg, "<circle class='grass' r='", "'") == ["260"]
-    expect svg.contains("<rect class='grass' x='-260' y='-260' width='520' height='520'/>")
-    meters_per_pixel = across / 520.0
+    sheet = svg.parse(draw(rings, [design], 1, Lawn { path_width: 0.75, gap: 0.25 }))
+    plans = sheet.only("g").all("g")[1..]
+    expect plans.size == 2
+    expect plans[0].only("circle.grass").number("r") == 260.0
+    square = plans[1].only("rect.grass")
+    expect square.number("x") == -260.0 and square.number("y") == -260.0
+    expect square.number("width") == 520.0 and square.number("height") == 520.0
+    meters_per_pixel = meters_across(sheet) / 520.0
 
-    paths = between(svg, `<path class="walk" `, "/>")
-    captions = between(svg, `<text class="caption"`, " form<")
-    expect paths.size == 2 and captions.size == 2
-    for at, path in paths {
-      width = read_number(between(path, `stroke-width="`, `"`)[0])
-      expect (width * meters_per_pixel - 0.75).abs() < 0.001
+    for plan in plans {
+      walk = plan.only("path.walk")
+      expect (walk.number("stroke-width") * meters_per_pixel - 0.75).abs() < 0.001
 
-      data = between(path, ` d="`, `"`)[0]
-      expect captions[at].ends_with(if data.contains("A") { "round" } else { "square" })
+      caption = plan.only("text.caption").text
+      is_round = walk.attribute("d").contains("A")
+      expect caption.ends_with(if is_round { "round form" } else { "square form" })
 
       // The caption is rounded to 0.1 m, and the path to 0.01 pixels.
-      told = read_number(between(captions[at], ">", " m ")[0])
-      expect (measure(data) * meters_per_pixel - told).abs() < 0.06
+      expect (measure(walk.stroke()) * meters_per_pixel - meters_in(caption)).abs() < 0.06
     }
   }
 }
