@@ -136,12 +136,92 @@ fn Plan.expect_grass_between(self) {
   }
 }
 
+// The clearing is three paths and two gaps across. Only the end of the path comes near it, so a
+// walker can't cut across to it from a ring.
+fn Plan.expect_clearing(self) {
+  gap = @pitch - @width
+  clearing = reach(@group.children[4], @form)
+  expect is_near(2.0 * clearing, 3.0 * @width + 2.0 * gap)
+
+  var has_arrived = false
+  for point in @path.footsteps(@stride()) {
+    grass = @distance(point, center) - @width / 2.0 - clearing
+    is_near_clearing = grass < gap - tolerance
+    expect is_near_clearing or not has_arrived
+    has_arrived = is_near_clearing
+  }
+
+  // The ornament stays in the clearing.
+  for disk in @group.only("g.rosette").children + @group.all("circle.accent") {
+    expect disk.number("cx").hypot(disk.number("cy")) + disk.number("r") < clearing
+  }
+}
+
+// The entrance carries the start of the path past the lawn's edge, and the arrow points up it.
+fn Plan.expect_entrance(self) {
+  start = @path.start()
+  expect @path.segments[0].heading.sin() < -0.999
+
+  entrance = @group.children[1]
+  (left, top) = (entrance.number("x"), entrance.number("y"))
+  (right, bottom) = (left + entrance.number("width"), top + entrance.number("height"))
+  expect is_near(left, start.x - @width / 2.0) and is_near(right, start.x + @width / 2.0)
+  expect top < start.y and bottom > @edge
+
+  nearest = svg.Point { x: 0.0.clamp(left, right), y: top }
+  expect @distance(nearest, center) > @edge - @pitch + @width / 2.0  // It stops short of ring 1.
+
+  arrow = @group.only("path.accent").attribute("d")
+  (tip, outline) = arrow.trim_prefix("M").cut('l')
+  (x, some(y)) = tip.cut(' ') else panic("the tip is a point")
+  expect outline == "7 11h-14z"
+  expect is_near(svg.read_number(x), start.x) and bottom < svg.read_number(y) < bottom + 10.0
+}
+
+// Each ring has its own number, counted from the outside, on a disk that touches no other ring.
+fn Plan.expect_ring_numbers(self, rings: Int) {
+  marks = @group.only("g.ring").children
+  expect marks.size == 2 * rings
+
+  var numbered = List<Int>()
+  for pair in marks.chunks(2) {
+    (disk, label) = (pair[0], pair[1])
+    expect disk.kind() == "circle.sand" and label.kind() == "text"
+
+    middle = svg.Point { x: disk.number("cx"), y: disk.number("cy") }
+    ring = @ring_at(middle)
+    expect middle.x == 0.0 and middle.y < 0.0 and disk.number("r") < @pitch / 2.0
+    expect label.text == "{ring}"
+    expect label.number("x") == 0.0 and (label.number("y") - middle.y).abs() < disk.number("r")
+    numbered.push(ring)
+  }
+
+  expect numbered.sorted() == List.filled_by(rings, index => index + 1)
+}
+
+// A shape that's added, moved or given another stroke could join or cut the path, and the
+// measurements wouldn't see it.
+fn Plan.expect_nothing_else(self) {
+  ground = if @form is :round { "circle" } else { "rect" }
+  expect @group.children.map(shape => shape.kind()).join(" ")
+    == "{ground}.grass rect.sand path.accent path.walk {ground}.sand g.rosette circle.accent g.ring text.caption"
+
+  measured = "class d stroke-width x y width height cx cy r font-size".words().list()
+  for shape in @group.children.flat_map(child => [child] + child.children) {
+    expect shape.attributes.all((name, _) => measured.has(name))
+  }
+}
+
 fn expect_true_plan(design: Design, form: Form, site: Lawn) {
   plan = Plan.of(design, form, site)
+  plan.expect_nothing_else()
   expect plan.rings_walked() == design.order()
   plan.expect_clean_corners()
   plan.expect_one_way_in()
   plan.expect_grass_between()
+  plan.expect_clearing()
+  plan.expect_entrance()
+  plan.expect_ring_numbers(design.ring_count())
 }
 
 test "every plan is drawn as its design says, and never touches itself" {
@@ -150,4 +230,19 @@ test "every plan is drawn as its design says, and never touches itself" {
   for design in designs.all(each(1..=11)) {
     expect_true_plan(design, form, Lawn { path_width: 0.6, gap: 0.3 })
   }
+}
+
+// A style outranks an attribute, so a fill or a width there would undo what was measured.
+test "the path is an unfilled stroke of sand, which stands out from the grass" {
+  source = sheet.draw(1, designs.all(1), 1, Lawn { path_width: 0.6, gap: 0.3 })
+  style = svg.parse(source).only("style").text
+  rules = Map.of(style.trim().lines(), line => {
+    (selector, body) = line.cut_text(" \{ ")
+    ("{selector}", (body else "").trim_suffix(" }").split_text("; ").map(part => "{part}"))
+  })
+
+  [sand] = rules[".sand"] else panic("sand has only a fill")
+  [grass] = rules[".grass"] else panic("grass has only a fill")
+  expect sand.starts_with("fill: #") and grass.starts_with("fill: #") and sand != grass
+  expect rules[".walk"] == ["fill: none", sand.replace("fill", "stroke")]
 }
