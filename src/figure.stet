@@ -8,12 +8,16 @@ import ./route { Arc, Form, Piece, Point, Route }
 // Every lawn is drawn this many pixels across.
 pub const size = 520.0
 
+// Neither the path nor the grass is drawn thinner than this many pixels. Rounding could otherwise
+// erase the path, or join each ring to the next.
+const hairline = 0.1
+
 pub fn number(value: F64) -> Text { value.to_fixed(2).without_trailing_zeros() }
 
 pub fn draw(design: Design, form: Form, site: Lawn) -> Html {
   rings = design.ring_count()
   pitch = size / 2.0 / route.radius(rings, 0)
-  width = pitch * site.path_share()
+  width = (pitch * site.path_share()).clamp(hairline, pitch - hairline)
   walk = route.of(design, form)
 
   // The clearing has the same strip of grass around it as lies between two rings.

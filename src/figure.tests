@@ -1,6 +1,7 @@
 // These tests cut a plan out of a finished sheet, and measure it against the rules in NOTES.md.
 // They know nothing of the route that it was drawn from. Distances are in pixels.
 import ./designs
+import ./helpers
 import ./sheet
 import ./svg
 
@@ -229,6 +230,20 @@ test "every plan is drawn as its design says, and never touches itself" {
   form = each(Form.all)
   for design in designs.all(each(1..=11)) {
     expect_true_plan(design, form, Lawn { path_width: 0.6, gap: 0.3 })
+  }
+}
+
+test "a plan is true for any width and gap" (rings: designs.RingCount, pick: u16, site: Lawn) {
+  for form in Form.all {
+    expect_true_plan(helpers.any_design(rings, pick), form, site)
+  }
+}
+
+// These once gave a path that filled the whole pitch, and a path with no width at all.
+test "a plan is true when the path or the grass is too thin to draw to scale" {
+  site = each(Lawn { path_width: 5.0, gap: 0.001 }, Lawn { path_width: 0.001, gap: 5.0 })
+  for design in designs.all(each(1..=7)) + [helpers.design([5, 2, 3, 4, 1, 6, 11, 8, 9, 10, 7])] {
+    for form in Form.all { expect_true_plan(design, form, site) }
   }
 }
 

@@ -1,5 +1,6 @@
 // These tests read the SVG back, and measure it as a planner with a ruler would.
 import ./designs
+import ./helpers
 import ./svg { Element, Point, read_number }
 
 // Returns the length of a path, which has to end at (0, 0). Each arc has to set out in the
@@ -47,5 +48,40 @@ test "the widths and the walking lengths are those of the paths as drawn" {
       // The caption is rounded to 0.1 m, and the path to 0.01 pixels.
       expect (measure(walk.stroke()) * meters_per_pixel - meters_in(caption)).abs() < 0.06
     }
+  }
+}
+
+fn expect_true_sizes(design: Design, site: Lawn) {
+  rings = design.ring_count()
+  sheet = svg.parse(draw(rings, [design], 1, site))
+  path = read_number(site.path_width.text())
+  gap = read_number(site.gap.text())
+
+  // The clearing has a gap and a path around it for each ring, and then a gap and half a path.
+  across = 3.0 * path + 2.0 * gap + 2.0 * (F64(rings) * (gap + path) + gap + path / 2.0)
+  pixel = across / 520.0
+  expect (meters_across(sheet) - across).abs() < 0.05 + 0.001 * pixel
+
+  for plan in sheet.only("g").all("g")[1..] {
+    walk = plan.only("path.walk")
+    width = walk.number("stroke-width") * pixel
+    is_to_scale = min(path, gap) >= 0.1 * pixel
+    expect (width - path).abs() < pixel * if is_to_scale { 0.006 } else { 0.106 }
+
+    // Rounding the path's points adds up to less than half a pixel.
+    told = meters_in(plan.only("text.caption").text)
+    expect (measure(walk.stroke()) * pixel - told).abs() < 0.05 + 0.5 * pixel
+  }
+}
+
+test "the sizes are true for any width and gap" (rings: RingCount, pick: u16, site: Lawn) {
+  expect_true_sizes(helpers.any_design(rings, pick), site)
+}
+
+// Here 0.1 m is much less than a pixel, so a caption's rounding can't hide a difference.
+test "the sizes are true for every design on a vast lawn" {
+  set_time_limit(120s)
+  for design in designs.all(each(1..=11)) {
+    expect_true_sizes(design, Lawn { path_width: 700.0, gap: 300.0 })
   }
 }
