@@ -85,3 +85,71 @@ test "the sizes are true for every design on a vast lawn" {
     expect_true_sizes(design, Lawn { path_width: 700.0, gap: 300.0 })
   }
 }
+
+const usual_site = Lawn { path_width: 0.6, gap: 0.3 }
+
+// Returns the stop that each of a chart's points is level with. The chart is 190 pixels high.
+fn stops_charted(trace: Element, center: Int) -> List<Int> {
+  points = trace.attribute("points")
+  points.words().map(point => {
+    y = read_number(point.cut(',').1 else panic("a point has two numbers"))
+    (F64(center) * (1.0 - y / 190.0)).round().to_int() else panic("it's on the chart")
+  })
+}
+
+test "each row's rank, order, scores, features, chart and plans are of its own design" {
+  set_time_limit(120s)
+  rings = each(1..=11)
+  chosen = designs.all(rings)
+  sheet = svg.parse(draw(rings, chosen, 5, usual_site))
+  expect sheet.only("text.title").text.starts_with("Labyrinths of {rings} ring")
+
+  rows = sheet.all("g")
+  expect rows.size == chosen.size
+  for index, design in chosen {
+    score = rhythm.of(design)
+    expected: List<Text> = [
+      "No. {5 + index}",
+      design.order().map(ring => "{ring}").join(" "),
+      "Rhythm {score.sway + score.variety + score.echo} of 100",
+      "sway {score.sway}, variety {score.variety}, echo {score.echo}",
+    ]
+
+    groups = rows[index].all("g")
+    lines = groups[0].children.filter(child => child.name == "text").map(line => line.text)
+    expect lines == expected + features.of(design).map(feature => feature.label())
+    expect stops_charted(groups[0].only("g").only("polyline.trace"), rings + 1) == design.stops
+
+    // The other tests measure each design on a sheet of its own.
+    alone = svg.parse(draw(rings, [design], 1, usual_site)).only("g").all("g")
+    expect groups[1..] == alone[1..]
+  }
+}
+
+// rhythm.tests works these scores out by hand.
+test "each part of a rhythm is printed beside its own name" {
+  sheet = draw(7, [helpers.design([1, 6, 3, 4, 5, 2, 7])], 1, usual_site)
+  expect sheet.contains(">Rhythm 88 of 100<") and sheet.contains(">sway 40, variety 30, echo 18<")
+}
+
+test "no plan overlaps another, or runs off the sheet" {
+  sheet = svg.parse(draw(7, designs.all(7)[..each(1..=3)], 1, usual_site))
+  (width, height) = (sheet.number("width"), sheet.number("height"))
+  expect sheet.attribute("viewBox") == "0 0 {width} {height}"
+
+  // A plan reaches 260 pixels from its center, and down as far as its caption.
+  var bottom = sheet.only("text.note").number("y")
+  for row in sheet.all("g") {
+    groups = row.all("g")
+    var right = groups[0].offset().x + 290.0, row_bottom = bottom
+    for plan in groups[1..] {
+      (x, y) = (row.offset().x + plan.offset().x, row.offset().y + plan.offset().y)
+      expect x - 260.0 > right and y - 260.0 > bottom
+      right = x + 260.0
+      row_bottom = max(row_bottom, y + max(260.0, plan.only("text.caption").number("y")))
+    }
+
+    bottom = row_bottom
+    expect right < width and bottom < height
+  }
+}

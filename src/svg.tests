@@ -65,6 +65,14 @@ pub fn read_number(text: Str) -> F64 { text.to_float() else panic("it's a number
 
 pub data Point { x: F64, y: F64 }
 
+// Returns how far a group is moved. It mustn't be scaled or turned.
+pub fn Element.offset(self) -> Point {
+  transform = @attribute("transform")
+  (x, some(y)) = transform.trim_prefix("translate(").trim_suffix(")").cut(' ')
+    else panic("it's moved across and down")
+  Point { x: read_number(x), y: read_number(y) }
+}
+
 // A line, or an arc whose curvature is positive if it bends clockwise.
 pub data Segment { from: Point, to: Point, heading: F64, curvature: F64, length: F64 }
 
