@@ -41,6 +41,13 @@ spec fn is_labyrinth(stops: [Int]) -> Bool {
   is_walk(stops, center) and stops[center] == center
 }
 
+// Each design comes before the next in numerical order, so none is there twice.
+pub spec fn is_ascending(list: [Design]) -> Bool {
+  every j in 0..list.size {
+    every i in 0..j { list[i].stops < list[j].stops }
+  }
+}
+
 fn is_between(stop: Int, a: Int, b: Int) -> Bool { a < stop < b or b < stop < a }
 
 // A new turn crosses an earlier one on its side if just one of its ends is inside that turn.
@@ -70,7 +77,11 @@ fn can_go_to(walk: [Int], next: Int) -> Bool {
 fn completions(walk: [Int], rings: RingCount) -> List<Design> {
   proved require is_walk(walk, rings + 1) and walk.size <= rings + 1
   proved require every stop in walk { stop <= rings }
-  claim every design in result { design.stops.size == rings + 2 }
+  claim every design in result {
+    design.stops.size == rings + 2 and walk.is_prefix_of(design.stops)
+  }
+
+  claim is_ascending(result)
   claim every design: Design {
     if design.stops.size == rings + 2 and walk.is_prefix_of(design.stops) { result.has(design) }
   }
@@ -83,6 +94,13 @@ fn completions(walk: [Int], rings: RingCount) -> List<Design> {
   }
 
   for ring in 1..center {
+    invariant is_ascending(found)
+    invariant every design in found {
+      design.stops.size == rings + 2
+        and walk.is_prefix_of(design.stops)
+        and design.stops[walk.size] < ring
+    }
+
     invariant every design: Design {
       if design.stops.size == rings + 2 and walk.is_prefix_of(design.stops) {
         if design.stops[walk.size] < ring { found.has(design) }
@@ -98,6 +116,7 @@ fn completions(walk: [Int], rings: RingCount) -> List<Design> {
 // Returns every design with this many rings, in numerical order.
 pub fn all(rings: RingCount) -> List<Design> {
   claim every design in result { design.stops.size == rings + 2 }
+  claim is_ascending(result)
   claim every design: Design {
     if design.stops.size == rings + 2 { result.has(design) }
   }

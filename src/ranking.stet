@@ -50,6 +50,11 @@ spec fn is_no_worse(a: Design, b: Design, wishes: Wishes) -> Bool {
   }
 }
 
+// Between equals, the first in numerical order is ahead. No design is ahead of itself.
+spec fn is_ahead(a: Design, b: Design, wishes: Wishes) -> Bool {
+  is_no_worse(a, b, wishes) and (not is_no_worse(b, a, wishes) or a.stops < b.stops)
+}
+
 pub fn rank(rings: RingCount, wishes: Wishes) -> Ranking {
   spec shown = result.best_first
 
@@ -62,13 +67,17 @@ pub fn rank(rings: RingCount, wishes: Wishes) -> Ranking {
   }
 
   claim every j in 0..shown.size {
-    every i in 0..j { is_no_worse(shown[i], shown[j], wishes) }
+    every i in 0..j { is_ahead(shown[i], shown[j], wishes) }
   }
 
-  // Nothing that the planner could have is lost, unless it's for a reversal that's as good.
+  claim every j in 0..shown.size {
+    every i in 0..j { shown[i] != shown[j] }
+  }
+
+  // Nothing that the planner could have is lost, unless it's for a reversal that's ahead of it.
   claim every design: Design {
     if design.ring_count() == rings and has_required(design, wishes) and not shown.has(design) {
-      shown.has(design.reversed()) and is_no_worse(design.reversed(), design, wishes)
+      shown.has(design.reversed()) and is_ahead(design.reversed(), design, wishes)
     }
   }
 
@@ -89,7 +98,7 @@ pub fn rank(rings: RingCount, wishes: Wishes) -> Ranking {
     if design.ring_count() == rings
         and has_required(design, wishes)
         and not best_first.has(design) {
-      best_first.has(design.reversed()) and is_no_worse(design.reversed(), design, wishes)
+      best_first.has(design.reversed()) and is_ahead(design.reversed(), design, wishes)
     }
   } by {
     keeps_just_one(design, wishes)
@@ -99,9 +108,10 @@ pub fn rank(rings: RingCount, wishes: Wishes) -> Ranking {
 }
 
 fn Wishes.sorted(self, unsorted: [Design]) -> List<Design> {
+  proved require designs.is_ascending(unsorted)
   claim every design: Design { result.has(design) == unsorted.has(design) }
   claim every j in 0..result.size {
-    every i in 0..j { is_no_worse(result[i], result[j], self) }
+    every i in 0..j { is_ahead(result[i], result[j], self) }
   }
 
   sorted = unsorted.sorted_by(design => @sort_key(design))
@@ -118,7 +128,7 @@ proof fn keeps_just_one(design: Design, wishes: Wishes) {
   claim if wishes.sets_aside(design) {
     wishes.allow(reversal)
       and not wishes.sets_aside(reversal)
-      and is_no_worse(reversal, design, wishes)
+      and is_ahead(reversal, design, wishes)
   }
 
   claim if wishes.allow(design) and wishes.allow(reversal) and reversal != design {
