@@ -12,7 +12,23 @@ pub type Feature =
 // Returns the name that's typed on the command line.
 pub fn Feature.label(self) -> Text { @name.replace("_", "-") }
 
+// The table of features in README.md, in terms of a design's stops. A ring is in the first third,
+// rounded up, if fewer than a third of the rings are walked before it.
+spec fn is_true_of(feature: Feature, stops: [Int]) -> Bool {
+  rings = stops.size - 2
+  match feature {
+    :early_center => any at in 1..=rings { stops[at] == rings and 3 * (at - 1) < rings }
+    :late_edge => any at in 1..=rings { stops[at] == 1 and 3 * (rings - at) < rings }
+    :deep_entry => stops.get(1) != 1
+    :far_finish => stops.get(rings) != rings
+    :gentle => every at in 0..=rings { (stops[at + 1] - stops[at]).abs() <= 3 }
+    :symmetric => every at in 0..stops.size { stops[at] + stops[rings + 1 - at] == rings + 1 }
+  }
+}
+
 pub fn has(design: Design, feature: Feature) -> Bool {
+  claim result == is_true_of(feature, design.stops)
+
   order = design.order()
   innermost = design.ring_count()
   third = innermost.ceil_div(3)
@@ -26,4 +42,10 @@ pub fn has(design: Design, feature: Feature) -> Bool {
   }
 }
 
-pub fn of(design: Design) -> List<Feature> { Feature.all.filter(feature => has(design, feature)) }
+pub fn of(design: Design) -> List<Feature> {
+  claim every feature: Feature {
+    result.count_of(feature) == if has(design, feature) { 1 } else { 0 }
+  }
+
+  Feature.all.filter(feature => has(design, feature))
+}

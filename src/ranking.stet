@@ -11,6 +11,9 @@ fn Wishes.allow(self, design: Design) -> Bool {
 
 // A preference that's given twice counts once.
 pub fn Wishes.preferences_met(self, design: Design) -> Int {
+  claim result
+    == Feature.all.count(feature => @preferred.has(feature) and features.has(design, feature))
+
   features.of(design).count(feature => @preferred.has(feature))
 }
 
