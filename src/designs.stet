@@ -131,6 +131,9 @@ pub fn Design.order(self) -> [Int] { @stops[1..@stops.size - 1] }
 
 // Returns how many rings each turn moves toward the center, which is negative for a move outward.
 pub fn Design.steps(self) -> List<Int> {
+  claim result.size == @stops.size - 1
+  claim every turn in 0..result.size { @stops[turn] + result[turn] == @stops[turn + 1] }
+
   List.filled_by(@stops.size - 1, turn => @stops[turn + 1] - @stops[turn])
 }
 
