@@ -2,7 +2,7 @@
 import cli
 import io
 import system
-import ./designs { RingCount }
+import ./designs { Design, RingCount }
 import ./features { Feature }
 import ./lawn { Lawn, Width }
 import ./listing
@@ -43,6 +43,46 @@ Options is cli.Cli {
   command as "COMMAND"
 }
 
+spec fn wishes_in(options: Options) -> Wishes {
+  Wishes { required: options.required, preferred: options.preferred }
+}
+
+spec fn site_in(options: Options) -> Lawn { Lawn { path_width: options.width, gap: options.gap } }
+
+spec fn are_ranks_asked_for(chosen: [Design], best_first: [Design], draw: Draw) -> Bool {
+  chosen.size == min(draw.top, best_first.size - draw.from + 1)
+    and every row in 0..chosen.size { best_first.get(draw.from + row - 1) == chosen[row] }
+}
+
+// The list is written from the ranking that the command line asks for, with the widths it gives.
+claim before listing.text(ranked, site) {
+  any cli.read<Options>(_, _, _, _, _) returned options {
+    options.command is :list
+      and ranked == ranking.rank(options.rings, wishes_in(options))
+      and site == site_in(options)
+  }
+}
+
+// So is the sheet, which gets the ranks that were asked for, as far as the ranking goes.
+claim before sheet.draw(rings, chosen, first_rank, site) {
+  any cli.read<Options>(_, _, _, _, _) returned options {
+    options.command is :draw(draw)
+      and are_ranks_asked_for(chosen, ranking.rank(rings, wishes_in(options)).best_first, draw)
+      and rings == options.rings
+      and first_rank == draw.from
+      and site == site_in(options)
+  }
+}
+
+// However it was chosen, a design that the planner ruled out is never drawn.
+claim before sheet.draw(_, chosen, _, _) {
+  any cli.read<Options>(_, _, _, _, _) returned options {
+    every design in chosen {
+      every feature in options.required { features.has(design, feature) }
+    }
+  }
+}
+
 type NothingToShow { message: Text }
 
 fn drawing(ranked: Ranking, draw: Draw, site: Lawn) -> Text {
@@ -56,6 +96,13 @@ fn drawing(ranked: Ranking, draw: Draw, site: Lawn) -> Text {
 }
 
 fn output(options: Options) -> Text {
+  spec first_rank = if options.command is :draw(draw) { draw.from } else { 1 }
+  claim fails == (ranking.rank(options.rings, wishes_in(options)).best_first.size < first_rank)
+  claim if succeeds {
+    (any listing.text(_, _) returned list { result == list })
+      or any sheet.draw(_, _, _, _) returned svg { result == svg }
+  }
+
   wishes = Wishes { required: options.required, preferred: options.preferred }
   ranked = ranking.rank(options.rings, wishes)
   if ranked.best_first.is_empty() {

@@ -34,11 +34,12 @@ fn Wishes.sets_aside(self, design: Design) -> Bool {
   @allow(reversal) and (@sort_key(reversal), reversal.stops) < (@sort_key(design), design.stops)
 }
 
-pub data Ranking {
-  rings: RingCount,
-  possible: Size,            // how many designs have this many rings
-  allowed: Size,             // how many of those have the required features
-  best_first: List<Design>,  // those that are left once reversed duplicates are set aside
+// Other modules can't make or change one, so each that they see is as `rank` left it.
+pub type Ranking {
+  pub readonly rings: RingCount,
+  pub readonly possible: Size,            // how many designs have this many rings
+  pub readonly allowed: Size,             // how many of those have the required features
+  pub readonly best_first: List<Design>,  // those left once reversed duplicates are set aside
 }
 
 spec fn has_required(design: Design, wishes: Wishes) -> Bool {
@@ -61,6 +62,7 @@ spec fn is_ahead(a: Design, b: Design, wishes: Wishes) -> Bool {
 pub fn rank(rings: RingCount, wishes: Wishes) -> Ranking {
   spec shown = result.best_first
 
+  claim result.rings == rings
   claim every design in shown {
     design.ring_count() == rings and has_required(design, wishes)
   }
