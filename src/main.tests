@@ -1,5 +1,8 @@
 // These tests run the real main on a simulated machine.
 import server/scenarios { CommandResult, read_file, run_command }
+import ./rhythm
+import ./route
+import ./svg
 
 fn with_tool(scene: fn()) { scenarios.run(main, autostart: false, scene) }
 
@@ -77,6 +80,150 @@ test "draws the design that's listed at the same rank" with scenarios {
     expect svg.contains(">1 2 3 4<") and not svg.contains(">1 4 3 2<")
     expect svg.contains(">87.9 m to the center, in round form<")
     expect svg.contains(">114.0 m to the center, in square form<")
+  })
+}
+
+// Returns the ring orders on a sheet.
+fn orders_drawn(arguments: Str) -> List<Text> {
+  rows = svg.parse(run_command("draw {arguments}").stdout).all("g")
+  rows.map(row => row.all("g")[0].only("text.order").text)
+}
+
+test "draws only what's required, and what's preferred first" with scenarios {
+  with_tool(() => {
+    expect orders_drawn("-r 4") == ["1 4 3 2", "1 2 3 4"]
+    expect orders_drawn("-r 4 --require deep-entry") == ["3 2 1 4"]
+    expect orders_drawn("-r 4 --prefer deep-entry") == ["3 2 1 4", "1 2 3 4"]
+    expect orders_drawn("-r 4 --prefer symmetric") == ["1 2 3 4", "1 4 3 2"]
+    expect orders_drawn("-r 4 --require symmetric --prefer deep-entry") == ["1 2 3 4"]
+    expect orders_drawn("-r 4 --require gentle --require far-finish") == ["1 4 3 2"]
+  })
+}
+
+table word_for(feature: Feature) -> Str {
+  :early_center => "early-center"
+  :late_edge    => "late-edge"
+  :deep_entry   => "deep-entry"
+  :far_finish   => "far-finish"
+  :gentle       => "gentle"
+  :symmetric    => "symmetric"
+}
+
+// With more required features than this, most requests would have nothing to show.
+type Few = List<Feature> where it.size <= 3
+type Small = Int where 1 <= it <= 6
+
+data Request { rings: RingCount, required: Few, preferred: List<Feature>, site: Lawn }
+
+fn Request.arguments(self) -> Text {
+  var words = "--rings {@rings} --width {@site.path_width} --gap {@site.gap}"
+  for feature in @required { words.add(" --require {word_for(feature)}") }
+  for feature in @preferred { words.add(" --prefer {word_for(feature)}") }
+  words
+}
+
+fn Request.allowed(self) -> List<Design> {
+  designs.all(@rings).filter(design => @required.all(feature => features.has(design, feature)))
+}
+
+// Goes through the allowed designs from best to worst, and skips any whose reversal it has seen.
+fn Request.best_first(self) -> List<Design> {
+  preferred = Set.of(@preferred)
+  scored = @allowed().map(design => {
+    met = preferred.count(feature => features.has(design, feature))
+    (-1000 * met - rhythm.of(design).total(), design)
+  })
+
+  var shown = List<Design>(), seen = Set<Text>()
+  for (_, design) in scored.sorted_by(row => (row.0, row.1.stops)) {
+    if not seen.has("{design.reversed()}") { shown.push(design) }
+    seen.add("{design}")
+  }
+
+  shown
+}
+
+fn Request.length(self, design: Design, form: route.Form) -> Text {
+  "{@site.walking_length(design, form).to_fixed(1)} m"
+}
+
+fn expect_list(request: Request) {
+  best_first = request.best_first()
+  outcome = run_command("list {request.arguments()}")
+  if best_first.is_empty() {
+    expect outcome.exit_code == 1 and outcome.stdout == ""
+    return
+  }
+
+  expect outcome.exit_code == 0
+  lines = outcome.stdout.lines()
+  (possible, allowed) = (designs.all(request.rings).size, request.allowed().size)
+  lacking: List<Int> = if allowed < possible { [possible - allowed] } else { [] }
+  expect lines[0].words().filter_map(word => word.replace(",", "").to_int())
+    == [possible] + lacking + [allowed - best_first.size, best_first.size]
+  expect lines[1] == request.site.describe(request.rings)
+
+  expect lines.size == 4 + best_first.size
+  for index, design in best_first {
+    var cells: List<Text> = ["{index + 1}"]
+    cells.append(design.stops[1..=request.rings].map(ring => "{ring}"))
+    cells.push("{rhythm.of(design).total()}")
+    cells.append([request.length(design, :round), request.length(design, :square)])
+    for feature in Feature.all {
+      if features.has(design, feature) { cells.push(word_for(feature)) }
+    }
+
+    expect lines[4 + index].words().list().join(" ") == cells.join(" ")
+  }
+}
+
+fn expect_sheet(request: Request, from: Int, top: Int) {
+  best_first = request.best_first()
+  outcome = run_command("draw {request.arguments()} --from {from} --top {top}")
+  if best_first.size < from {
+    expect outcome.exit_code == 1 and outcome.stdout == ""
+    return
+  }
+
+  expect outcome.exit_code == 0
+  page = svg.parse(outcome.stdout)
+  expect page.only("text.note").text == request.site.describe(request.rings)
+
+  rows = page.all("g")
+  expect rows.size == min(top, best_first.size + 1 - from)
+  for index, row in rows {
+    design = best_first[from + index - 1]
+    [words, round, square] = row.all("g") else panic("a row has a description and two plans")
+    expect words.only("text.title rank").text == "No. {from + index}"
+    expect words.only("text.order").text == "{design}"
+    expect round.only("text.caption").text.starts_with(request.length(design, :round))
+    expect square.only("text.caption").text.starts_with(request.length(design, :square))
+  }
+}
+
+test "lists what a simple model does" (request: Request) with scenarios {
+  set_time_limit(120s)
+  with_tool(() => expect_list(request))
+}
+
+test "draws what a simple model does" (request: Request, from: Small, top: Small) with scenarios {
+  set_time_limit(120s)
+  with_tool(() => expect_sheet(request, from, top))
+}
+
+test "lists and draws as the model does with eleven rings, down to the last rank" with scenarios {
+  set_time_limit(120s)
+  request = Request {
+    rings: 11,
+    required: each([], [:late_edge], [:deep_entry, :gentle]),
+    preferred: [:early_center, :symmetric, :early_center],
+    site: Lawn { path_width: 0.9, gap: 0.15 },
+  }
+
+  with_tool(() => {
+    expect_list(request)
+    expect_sheet(request, 1, 3)
+    expect_sheet(request, request.best_first().size - 1, 3)
   })
 }
 
