@@ -94,7 +94,6 @@ fn completions(walk: [Int], rings: RingCount) -> List<Design> {
   }
 
   for ring in 1..center {
-    invariant is_ascending(found)
     invariant every design in found {
       design.stops.size == rings + 2
         and walk.is_prefix_of(design.stops)

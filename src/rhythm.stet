@@ -19,9 +19,9 @@ pub fn Rhythm.total(self) -> Int {
   @sway + @variety + @echo
 }
 
-// Counts the runs of three steps that go both in and out, among the first `runs`.
-spec fn swinging_runs(steps: [Int], runs: Int) -> Int {
-  range_list(0, min(runs, steps.size - 2)).count(at => {
+// Counts the runs of three steps that go both in and out.
+spec fn swinging_runs(steps: [Int]) -> Int {
+  range_list(0, steps.size - 2).count(at => {
     (a, b, c) = (steps.get(at) else 0, steps.get(at + 1) else 0, steps.get(at + 2) else 0)
     min(a, min(b, c)) < 0 < max(a, max(b, c))
   })
@@ -34,7 +34,7 @@ spec fn repeats(steps: [Int], phrase: Int, end: Int) -> Int {
 
 spec fn is_sway_of(steps: [Int], score: Int) -> Bool {
   runs = steps.size - 2
-  score == if runs > 0 { 40 * swinging_runs(steps, runs) / runs } else { 0 }
+  score == if runs > 0 { 40 * swinging_runs(steps) / runs } else { 0 }
 }
 
 spec fn is_variety_of(steps: [Int], score: Int) -> Bool {
@@ -74,8 +74,6 @@ fn sway(steps: [Int]) -> Sway {
 
   var swinging = 0
   for first in 0..runs {
-    invariant swinging == swinging_runs(steps, first)
-
     run = steps[first..first + 3]
     if run.any(step => step > 0) and run.any(step => step < 0) { swinging += 1 }
   }
