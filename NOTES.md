@@ -11,12 +11,16 @@
 
 ## Rules that must always hold
 1. The path visits every ring exactly once, and leads from the entrance to the center.
-2. Turns on the same side never cross, and the path as drawn never branches or touches itself.
+2. Turns on the same side never cross, and the path as drawn never branches or touches itself,
+   whatever the widths. It meets the entrance only at its start, and the clearing only at its end.
 3. No possible design is missed.
 4. Every design that I'm shown has all the features that I required, whatever I prefer.
-5. I'm never shown both a design and its reversal, and I never lose the better of the two.
+5. I'm never shown a design twice, or both a design and its reversal, and I never lose the better of
+   the two.
 6. No design is ranked above a better one.
 7. The walking length that I'm told is the length of the path that's drawn.
+8. `list` and `draw` show the same design at each rank, and all that's printed on or beside its plans
+   is true of it.
 
 ## Other rules
 - Designs that tie are ranked in the numerical order of their rings, and that also decides which of

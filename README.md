@@ -56,15 +56,35 @@ Proved, of the ring orders and their ranking:
 
 - Every design goes from the outside to the center, and visits every ring exactly once.
 - Turns on the same side never cross.
+- A design has a feature just when the table above says so, and each preference that it meets counts
+  once. Its sway, variety and echo equal the formulas in src/rhythm.stet, and add up to its rhythm.
 - Every design in the ranking has all the required features, whatever is preferred.
-- The ranking never has both a design and a different one that's its reversal.
+- The ranking never has a design twice, or both a design and a different one that's its reversal.
 - Every possible design with the required features is in the ranking, or else its reversal is, and
-  is at least as good.
+  would have been ranked above it.
 - No design is ranked above one that meets more preferences, or as many with a better rhythm.
+  Designs that tie are in numerical order.
 
-Finding a design's features, counting the preferences that it meets and scoring its rhythm are only
-tested. So are the command line, the printed list, and that no design is listed twice.
+Proved, of the commands, once their options are read:
 
-The geometry is only tested, but on all 2,780 designs and in both forms: the path is unbroken, takes
-the rings in order and keeps clear of itself, and the walking length beside it is that of the SVG's
-path.
+- The list is written from the ranking and the widths that the options ask for.
+- So is the sheet, from just the ranks that `--from` and `--top` ask for, in order and as far as the
+  ranking goes. None of those designs lacks a required feature.
+- There's "nothing to show" just when the ranking is empty, or ends before `--from`.
+
+The proofs are about runs that finish, and they stop where a ranking becomes text or a picture.
+The rest is only tested:
+
+- **Reading the options, and printing or saving.** On generated command lines, what `list` and
+  `draw` print is compared with a simple model of the ranking. That includes the list's counts,
+  scores, features and lengths.
+- **The plans.** The tests read the SVG back and measure it. The path is one stroke from the edge to
+  the center, takes the rings in order, and keeps clear of itself and of the clearing, at points
+  that are a quarter of a ring's spacing apart. The clearing is the right size, the entrance and its
+  arrow are where the path begins, and each ring has its own number. The walking length is that of
+  the path, to 0.05 m and half a pixel. All 2,780 designs are tried in both forms at fixed widths,
+  and a sample of them at generated widths, from a millimeter up.
+- **The rest of the sheet.** For every design, the rank, ring order, scores, features and chart
+  beside its plans are its own. Plans don't overlap, or run off the sheet.
+
+No test renders the SVG, so none shows how its fonts look or whether its text fits.
