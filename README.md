@@ -82,8 +82,8 @@ The rest is only tested:
   the center, takes the rings in order, and keeps clear of itself and of the clearing, at points
   that are a quarter of a ring's spacing apart. The clearing is the right size, the entrance and its
   arrow are where the path begins, and each ring has its own number. The walking length is that of
-  the path, to 0.05 m and half a pixel. All 2,780 designs are tried in both forms at fixed widths,
-  and a sample of them at generated widths, from a millimeter up.
+  the path, within 0.05 m plus half a pixel. All 2,780 designs are tried in both forms at fixed
+  widths, and a sample of them at generated widths, from a millimeter up.
 - **The rest of the sheet.** For every design, the rank, ring order, scores, features and chart
   beside its plans are its own. Plans don't overlap, or run off the sheet.
 
