@@ -247,6 +247,13 @@ test "a plan is true when the path or the grass is too thin to draw to scale" {
   }
 }
 
+// In a browser, the first of these was a slab of sand, and the second a lawn with no path.
+test "a rope between the rings, or for the path, is drawn a whole pixel wide" {
+  site = each(Lawn { path_width: 0.9, gap: 0.01 }, Lawn { path_width: 0.01, gap: 2.0 })
+  plan = Plan.of(helpers.design([3, 2, 1, 4, 7, 6, 5, 8, 11, 10, 9]), each(Form.all), site)
+  expect min(plan.width, plan.pitch - plan.width) >= 1.0
+}
+
 // A style outranks an attribute, so a fill or a width there would undo what was measured.
 test "the path is an unfilled stroke of sand, which stands out from the grass" {
   source = sheet.draw(1, designs.all(1), 1, Lawn { path_width: 0.6, gap: 0.3 })
