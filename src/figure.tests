@@ -10,6 +10,9 @@ const tolerance = 0.03
 
 fn is_near(a: F64, b: F64) -> Bool { (a - b).abs() < tolerance }
 
+// A browser can leave out all or part of a strip that's thinner than a pixel.
+fn is_visible(thickness: F64) -> Bool { thickness > 1.0 - tolerance }
+
 const center = svg.Point { x: 0.0, y: 0.0 }
 
 data Plan {
@@ -116,9 +119,9 @@ fn Plan.expect_one_way_in(self) {
   }
 }
 
-// Any two parts of the path are a pitch apart, and the path is narrower than that.
+// Any two parts of the path are a pitch apart, and both the path and the grass in a pitch show.
 fn Plan.expect_grass_between(self) {
-  expect 0.0 < @width < @pitch - 2.0 * tolerance
+  expect is_visible(@width) and is_visible(@pitch - @width)
 
   stride = @stride()
   points = @path.footsteps(stride)
@@ -170,7 +173,8 @@ fn Plan.expect_entrance(self) {
   expect top < start.y and bottom > @edge
 
   nearest = svg.Point { x: 0.0.clamp(left, right), y: top }
-  expect @distance(nearest, center) > @edge - @pitch + @width / 2.0  // It stops short of ring 1.
+  first_ring = @edge - @pitch + @width / 2.0
+  expect is_visible(@distance(nearest, center) - first_ring)
 
   arrow = @group.only("path.accent").attribute("d")
   (tip, outline) = arrow.trim_prefix("M").cut('l')
@@ -191,7 +195,7 @@ fn Plan.expect_ring_numbers(self, rings: Int) {
 
     middle = svg.Point { x: disk.number("cx"), y: disk.number("cy") }
     ring = @ring_at(middle)
-    expect middle.x == 0.0 and middle.y < 0.0 and disk.number("r") < @pitch / 2.0
+    expect middle.x == 0.0 and middle.y < 0.0 and is_visible(@pitch - 2.0 * disk.number("r"))
     expect label.text == "{ring}"
     expect label.number("x") == 0.0 and (label.number("y") - middle.y).abs() < disk.number("r")
     numbered.push(ring)

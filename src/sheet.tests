@@ -65,8 +65,10 @@ fn expect_true_sizes(design: Design, site: Lawn) {
   for plan in sheet.only("g").all("g")[1..] {
     walk = plan.only("path.walk")
     width = walk.number("stroke-width") * pixel
-    is_to_scale = min(path, gap) >= 0.1 * pixel
-    expect (width - path).abs() < pixel * if is_to_scale { 0.006 } else { 0.106 }
+
+    // The thinner of the path and the grass is to scale, or else one pixel wide.
+    thinner = if path < gap { width } else { path + gap - width }
+    expect (thinner - max(min(path, gap), pixel)).abs() < 0.006 * pixel
 
     // Rounding the path's points adds up to less than half a pixel.
     told = meters_in(plan.only("text.caption").text)
