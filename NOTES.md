@@ -33,7 +33,8 @@
 - The clearing at the center is three paths and two gaps across. The grass outside ring 1 is a gap
   and half a path wide.
 - Widths are in meters, to the millimeter, and have to be more than 0.
-- A plan is to scale, except that neither the path nor the grass is drawn thinner than 0.1 pixels, so
-  that neither disappears. That's about a 200th of a path and a gap, with 11 rings.
+- A plan is to scale, except that neither the path nor the grass is drawn thinner than one pixel, so
+  that neither disappears. That's a 20th of a path and a gap, with 11 rings. The other is drawn
+  narrower to make room. The lengths and widths in the text stay true.
 - `draw` draws fewer than `--top` if the ranking ends first. If there's nothing to show, no file is
   written. Otherwise `--out` replaces the file.

@@ -8,9 +8,9 @@ import ./route { Arc, Form, Piece, Point, Route }
 // Every lawn is drawn this many pixels across.
 pub const size = 520.0
 
-// Neither the path nor the grass is drawn thinner than this many pixels. Rounding could otherwise
+// Neither the path nor the grass is drawn thinner than this many pixels. A browser could otherwise
 // erase the path, or join each ring to the next.
-const hairline = 0.1
+const hairline = 1.0
 
 pub fn number(value: F64) -> Text { value.to_fixed(2).without_trailing_zeros() }
 
