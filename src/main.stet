@@ -95,9 +95,13 @@ fn drawing(ranked: Ranking, draw: Draw, site: Lawn) -> Text {
   sheet.draw(ranked.rings, chosen, draw.from, site)
 }
 
+spec fn has_nothing_to_show(options: Options) -> Bool {
+  first_rank = if options.command is :draw(draw) { draw.from } else { 1 }
+  ranking.rank(options.rings, wishes_in(options)).best_first.size < first_rank
+}
+
 fn output(options: Options) -> Text {
-  spec first_rank = if options.command is :draw(draw) { draw.from } else { 1 }
-  claim fails == (ranking.rank(options.rings, wishes_in(options)).best_first.size < first_rank)
+  claim fails == has_nothing_to_show(options)
   claim if succeeds {
     (any listing.text(_, _) returned list { result == list })
       or any sheet.draw(_, _, _, _) returned svg { result == svg }
@@ -118,6 +122,20 @@ fn output(options: Options) -> Text {
 }
 
 fn main() -> u8 {
+  claim every cli.read<Options>(_, _, _, _, _) returned options {
+    (result == 1) == has_nothing_to_show(options)
+  }
+
+  // An earlier plan is never replaced with nothing.
+  claim before io.save_or_print(_, _) {
+    any cli.read<Options>(_, _, _, _, _) returned options { not has_nothing_to_show(options) }
+  }
+
+  // It only reports success once the output has been written.
+  claim every cli.read<Options>(_, _, _, _, _) returned _ {
+    (result == 0) == (io.save_or_print returned _)
+  }
+
   options = cli.read<Options>("labyrinths") catch e { return cli.report(e) }
   text = output(options) catch e {
     return io.report(1, "labyrinths: {system.unquoted_line(e.message)}")
