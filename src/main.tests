@@ -1,5 +1,5 @@
 // These tests run the real main on a simulated machine.
-import server/scenarios { CommandResult, read_file, run_command }
+import server/scenarios { CommandResult, check_all_or_nothing, read_file, run_command, write_file }
 import ./rhythm
 import ./route
 import ./svg
@@ -19,6 +19,14 @@ test "lists the designs, best first" with scenarios {
   with_tool(() => {
     expect run_command("list --rings 4 --width 0.75 --gap 0.25")
       == CommandResult { stdout: expected }
+  })
+}
+
+test "the defaults and the short options are those in the README" with scenarios {
+  with_tool(() => {
+    expect run_command("draw")
+      == run_command("draw --rings 7 --width 0.6 --gap 0.3 --top 3 --from 1")
+    expect run_command("draw -r 5 -w 0.9 -n 2") == run_command("draw --rings 5 --width 0.9 --top 2")
   })
 }
 
@@ -232,6 +240,14 @@ test "saves what it would have printed" with scenarios {
   with_tool(() => {
     expect run_command("{command} --out saved") == CommandResult {}
     expect read_file("saved") == run_command(command).stdout
+  })
+}
+
+test "replaces an earlier plan whole or not at all, whatever fails" with scenarios {
+  with_tool(() => {
+    write_file("plan.svg", "an earlier plan")
+    check_all_or_nothing("draw --rings 1 --out plan.svg")
+    expect read_file("plan.svg") == run_command("draw --rings 1").stdout
   })
 }
 
