@@ -271,4 +271,16 @@ test "the path is an unfilled stroke of sand, which stands out from the grass" {
   [grass] = rules[".grass"] else panic("grass has only a fill")
   expect sand.starts_with("fill: #") and grass.starts_with("fill: #") and sand != grass
   expect rules[".walk"] == ["fill: none", sand.replace("fill", "stroke")]
+
+  // No other rule reaches the path, or gives a plan's shapes an outline.
+  expect rules.size == style.trim().lines().size
+  for selector, declarations in rules {
+    if selector is ".walk" | ".trace" | ".rule" { continue }
+    is_one_class = selector.starts_with(".") and selector[1..].bytes.all(byte => byte.is_letter())
+    expect is_one_class or selector is "svg" | "text" | ".ring text" | ".caption, .ring"
+    for declaration in declarations {
+      expect declaration.cut(':').0 is "fill" | "font-family" | "font-size" | "text-anchor"
+        | "word-spacing"
+    }
+  }
 }

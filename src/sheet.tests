@@ -134,6 +134,20 @@ test "each part of a rhythm is printed beside its own name" {
   expect sheet.contains(">Rhythm 88 of 100<") and sheet.contains(">sway 40, variety 30, echo 18<")
 }
 
+// Only "3 2 1" has all six features, so its description is the longest.
+test "a description's lines stay in their row, and the chart has the center at the top" {
+  sheet = svg.parse(draw(3, [helpers.design([3, 2, 1])], 1, usual_site))
+  row = sheet.only("g")
+  description = row.all("g")[0]
+  lines = description.children.filter(child => child.name == "text")
+  expect lines.size == 4 + features.Feature.all.size
+  expect lines.all(line => 0.0 < line.number("y") < sheet.number("height") - row.offset().y)
+
+  [top, bottom] = description.only("g").all("text.small") else panic("the chart has two labels")
+  expect top.text == "center" and top.number("y") < 0.0
+  expect bottom.text == "outside" and bottom.number("y") > 190.0
+}
+
 test "no plan overlaps another, or runs off the sheet" {
   sheet = svg.parse(draw(7, designs.all(7)[..each(1..=3)], 1, usual_site))
   (width, height) = (sheet.number("width"), sheet.number("height"))
