@@ -8,11 +8,17 @@
   order, so it's never counted separately.
 - **How much does a preference weigh?** We let it outrank rhythm, so rhythm decides among designs
   that meet equally many preferences.
+- **Should the lawn's size be rounded up?** We round it to the nearest 0.1 m, like a walking length,
+  so it can be 5 cm short: `--width 0.6 --gap 0.125` takes 13.05 m, and is told 13.0 m. Rounding up
+  would never understate it.
+- **Should a sheet say when it isn't to scale?** A very thin path or gap is drawn a pixel wide, and
+  the sheet doesn't mention that. It could, or such widths could be refused.
 
 ## Rules that must always hold
 1. The path visits every ring exactly once, and leads from the entrance to the center.
 2. Turns on the same side never cross, and the path as drawn never branches or touches itself,
    whatever the widths. It meets the entrance only at its start, and the clearing only at its end.
+   I can see both the path and the grass beside it without zooming in.
 3. No possible design is missed.
 4. Every design that I'm shown has all the features that I required, whatever I prefer.
 5. I'm never shown a design twice, or both a design and its reversal, and I never lose the better of

@@ -23,7 +23,8 @@ Build it with `stet release -o out/labyrinths`. Then:
 | `-n`, `--top N` | for `draw`, how many designs | 3 |
 | `--from RANK` | for `draw`, the rank of the first | 1 |
 
-It exits with 1 if there's no design to show, 2 for a wrong option, and 3 if it can't write.
+It exits with 1 if there's no design to show, 2 for a wrong option, and 3 if it can't write. If its
+reader stops early, as `head` does, it ends quietly with 141.
 
 ## How designs are ranked
 
@@ -70,20 +71,22 @@ Proved, of the commands, once their options are read:
 - The list is written from the ranking and the widths that the options ask for.
 - So is the sheet, from just the ranks that `--from` and `--top` ask for, in order and as far as the
   ranking goes. None of those designs lacks a required feature.
-- There's "nothing to show" just when the ranking is empty, or ends before `--from`.
+- It exits with 1 just when the ranking is empty, or ends before `--from`, and then it doesn't begin
+  to save or print. It exits with 0 just when saving or printing has succeeded.
 
 The proofs are about runs that finish, and they stop where a ranking becomes text or a picture.
 The rest is only tested:
 
 - **Reading the options, and printing or saving.** On generated command lines, what `list` and
   `draw` print is compared with a simple model of the ranking. That includes the list's counts,
-  scores, features and lengths.
+  scores, features and lengths. A save is tried with kills, power cuts and a failing disk.
 - **The plans.** The tests read the SVG back and measure it. The path is one stroke from the edge to
   the center, takes the rings in order, and keeps clear of itself and of the clearing, at points
-  that are a quarter of a ring's spacing apart. The clearing is the right size, the entrance and its
-  arrow are where the path begins, and each ring has its own number. The walking length is that of
-  the path, within 0.05 m plus half a pixel. All 2,780 designs are tried in both forms at fixed
-  widths, and a sample of them at generated widths, from a millimeter up.
+  that are a quarter of a ring's spacing apart. The path and the grass are each at least a pixel
+  wide. The clearing is the right size, the entrance and its arrow are where the path begins, and
+  each ring has its own number. The walking length is that of the path, within 0.05 m plus half a
+  pixel. All 2,780 designs are tried in both forms at fixed widths, and a sample of them at
+  generated widths, from a millimeter up.
 - **The rest of the sheet.** For every design, the rank, ring order, scores, features and chart
   beside its plans are its own. Plans don't overlap, or run off the sheet.
 
