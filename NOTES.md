@@ -1,18 +1,7 @@
 # Notes
 
 ## Open questions about the spec
-- **What is a pleasing rhythm?** The spec doesn't say. We reward a walk that swings in and out,
-  mixes short steps with long ones and repeats itself, as the classical labyrinth does.
-- **What is a reversed duplicate?** We take it to be the same walk turned inside out: the ring order
-  read backward, with the rings counted from the center. A left-right mirror image has the same ring
-  order, so it's never counted separately.
-- **How much does a preference weigh?** We let it outrank rhythm, so rhythm decides among designs
-  that meet equally many preferences.
-- **Should the lawn's size be rounded up?** We round it to the nearest 0.1 m, like a walking length,
-  so it can be 5 cm short: `--width 0.6 --gap 0.125` takes 13.05 m, and is told 13.0 m. Rounding up
-  would never understate it.
-- **Should a sheet say when it isn't to scale?** A very thin path or gap is drawn a pixel wide, and
-  the sheet doesn't mention that. It could, or such widths could be refused.
+None.
 
 ## Rules that must always hold
 1. The path visits every ring exactly once, and leads from the entrance to the center.
@@ -27,20 +16,33 @@
 7. The walking length that I'm told is the length of the path that's drawn.
 8. `list` and `draw` show the same design at each rank, and all that's printed on or beside its plans
    is true of it.
+9. The lawn that I'm told is never smaller than the labyrinth, and is less than 0.1 m larger.
+10. A sheet says that it isn't to scale just when the path or the grass is drawn wider than it is,
+    and it names the right one.
+11. A sheet opens as a picture, with nothing covering its plans or its words.
 
 ## Other rules
+- The rhythm score is sway, variety and echo, as src/rhythm.stet works them out.
+- A reversed duplicate is the same walk turned inside out: the ring order read backward, with the
+  rings counted from the center. A left-right mirror image has the same ring order, so it's never
+  counted separately.
+- A preference outranks rhythm, even where that puts a plain design first.
 - Designs that tie are ranked in the numerical order of their rings, and that also decides which of
   two equally good reversals stays.
 - A preference that's given twice counts once.
 - Each part of the rhythm score is rounded down.
 - A walking length is one way, along the middle of the path, from the edge of the lawn to the very
-  center. It's shown to 0.1 m.
+  center. It's rounded to the nearest 0.1 m.
 - The square form's path fills its square, so it's equally long for all designs with as many rings.
 - The clearing at the center is three paths and two gaps across. The grass outside ring 1 is a gap
   and half a path wide.
+- The lawn's size is rounded up to the next 0.1 m, unless it's already a whole number of tenths.
 - Widths are in meters, to the millimeter, and have to be more than 0.
 - A plan is to scale, except that neither the path nor the grass is drawn thinner than one pixel, so
-  that neither disappears. That's a 20th of a path and a gap, with 11 rings. The other is drawn
-  narrower to make room. The lengths and widths in the text stay true.
+  that neither disappears. A pixel is a 520th of the lawn's true size, before any rounding. The other
+  is drawn narrower to make room. The lengths and widths in the text stay true.
+- If the grass is thinner than a pixel, the sheet's sentence on the lawn goes on, in the same line:
+  "Not to scale: the grass is drawn wider so that it shows." For a thin path it has "path". A strip
+  of exactly one pixel is to scale, and `list` never has the sentence.
 - `draw` draws fewer than `--top` if the ranking ends first. If there's nothing to show, no file is
   written. Otherwise `--out` replaces the file.
