@@ -22,6 +22,14 @@ test "lists the designs, best first" with scenarios {
   })
 }
 
+test "a labyrinth that takes 13.05 m needs a lawn of 13.1 m" with scenarios {
+  command = each("list", "draw")
+  with_tool(() => {
+    expect run_command("{command} --rings 7 --width 0.6 --gap 0.125").stdout
+      .contains("needs a lawn 13.1 m across.")
+  })
+}
+
 test "the defaults and the short options are those in the README" with scenarios {
   with_tool(() => {
     expect run_command("draw")
