@@ -1,4 +1,5 @@
 import ./designs { Design }
+import ./lawn { Lawn }
 
 // Returns the design that walks its rings in this order.
 pub fn design(order: [Int]) -> Design {
@@ -10,4 +11,21 @@ pub fn design(order: [Int]) -> Design {
 pub fn any_design(rings: designs.RingCount, pick: u16) -> Design {
   found = designs.all(rings)
   found[Int(pick) % found.size]
+}
+
+// The clearing has a gap and a path around it for each ring, and then a gap and half a path.
+pub fn millimeters_across(rings: Int, site: Lawn) -> i128 {
+  (path, gap) = (i128(site.path_width.units), i128(site.gap.units))
+  3 * path + 2 * gap + 2 * rings * (gap + path) + 2 * gap + path
+}
+
+// The size in a sentence on the lawn has to hold the labyrinth, with less than 0.1 m to spare.
+pub fn expect_lawn_fits(sentence: Str, rings: Int, site: Lawn) {
+  rest = sentence.cut_text("needs a lawn ").1 else panic("the sentence gives the lawn's size")
+  (meters, some(tenths)) = rest.cut_text(" m across.").0.cut('.') else panic("it has a point")
+  expect tenths.size == 1
+
+  told = 1000 * i128.parse(meters) + 100 * i128.parse(tenths)
+  needed = millimeters_across(rings, site)
+  expect needed <= told < needed + 100
 }

@@ -1,5 +1,6 @@
 // These tests run the real main on a simulated machine.
 import server/scenarios { CommandResult, check_all_or_nothing, read_file, run_command, write_file }
+import ./helpers
 import ./rhythm
 import ./route
 import ./svg
@@ -178,6 +179,7 @@ fn expect_list(request: Request) {
   expect lines[0].words().filter_map(word => word.replace(",", "").to_int())
     == [possible] + lacking + [allowed - best_first.size, best_first.size]
   expect lines[1] == request.site.describe(request.rings)
+  helpers.expect_lawn_fits(lines[1], request.rings, request.site)
 
   expect lines.size == 4 + best_first.size
   for index, design in best_first {
@@ -204,6 +206,7 @@ fn expect_sheet(request: Request, from: Int, top: Int) {
   expect outcome.exit_code == 0
   page = svg.parse(outcome.stdout)
   expect page.only("text.note").text == request.site.describe(request.rings)
+  helpers.expect_lawn_fits(page.only("text.note").text, request.rings, request.site)
 
   rows = page.all("g")
   expect rows.size == min(top, best_first.size + 1 - from)

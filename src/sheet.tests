@@ -56,11 +56,8 @@ fn expect_true_sizes(design: Design, site: Lawn) {
   sheet = svg.parse(draw(rings, [design], 1, site))
   path = read_number(site.path_width.text())
   gap = read_number(site.gap.text())
-
-  // The clearing has a gap and a path around it for each ring, and then a gap and half a path.
-  across = 3.0 * path + 2.0 * gap + 2.0 * (F64(rings) * (gap + path) + gap + path / 2.0)
-  pixel = across / 520.0
-  expect (meters_across(sheet) - across).abs() < 0.05 + 0.001 * pixel
+  pixel = F64(helpers.millimeters_across(rings, site)) / 1000.0 / 520.0
+  helpers.expect_lawn_fits(sheet.only("text.note").text, rings, site)
 
   for plan in sheet.only("g").all("g")[1..] {
     walk = plan.only("path.walk")
