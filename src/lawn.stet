@@ -21,13 +21,31 @@ pub fn Lawn.walking_length(self, design: Design, form: Form) -> F64 {
   route.of(design, form).length() * @pitch()
 }
 
-// Returns the diameter of the round form, which is also the side of the square one.
-pub fn Lawn.across(self, rings: RingCount) -> F64 { 2.0 * route.radius(rings, 0) * @pitch() }
+// Returns the diameter of the round form, which is also the side of the square one. It's exact for
+// any widths, which neither a float nor an Int would be.
+fn Lawn.millimeters_across(self, rings: RingCount) -> i128 {
+  2 * route.whole_radius(rings, 0) * (i128(@path_width.units) + @gap.units)
+}
+
+// The clearing, a gap and a path on each side for each ring, and then a gap and half a path.
+spec fn millimeters_taken(site: Lawn, rings: Int) -> Int {
+  (path, gap) = (site.path_width.units, site.gap.units)
+  (3 * path + 2 * gap) + 2 * rings * (gap + path) + (2 * gap + path)
+}
+
+// Returns the size of lawn to ask for, in tenths of a meter.
+fn Lawn.tenths_needed(self, rings: RingCount) -> i128 {
+  claim never panics
+  claim millimeters_taken(self, rings) <= 100 * result < millimeters_taken(self, rings) + 100
+
+  @millimeters_across(rings).div_round(100, :ceiling) else never
+}
 
 pub fn Lawn.describe(self, rings: RingCount) -> Text {
   path = @path_width.text().without_trailing_zeros()
   gap = @gap.text().without_trailing_zeros()
-  "A path {path} m wide, with {gap} m of grass between rings, needs a lawn {length_text(@across(rings))} across."
+  tenths = @tenths_needed(rings)
+  "A path {path} m wide, with {gap} m of grass between rings, needs a lawn {tenths / 10}.{tenths % 10} m across."
 }
 
 pub fn length_text(length: F64) -> Text { "{length.to_fixed(1)} m" }

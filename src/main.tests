@@ -31,6 +31,43 @@ test "a labyrinth that takes 13.05 m needs a lawn of 13.1 m" with scenarios {
   })
 }
 
+test "rounds the lawn up unless it's whole tenths, and a walk to the nearest" with scenarios {
+  just_over_nine = """
+    2 designs found, 0 reversed duplicates set aside, 2 left.
+    A path 0.9 m wide, with 0.001 m of grass between rings, needs a lawn 9.1 m across.
+
+    Rank  Ring order  Rhythm   Round  Square  Features
+       1  3 2 1           80  50.2 m  66.7 m  early-center late-edge deep-entry far-finish gentle symmetric
+       2  1 2 3           30  51.4 m  66.7 m  gentle symmetric
+
+    """
+  exactly_twelve = """
+    2 designs found, 0 reversed duplicates set aside, 2 left.
+    A path 0.8 m wide, with 0.4 m of grass between rings, needs a lawn 12.0 m across.
+
+    Rank  Ring order  Rhythm   Round  Square  Features
+       1  3 2 1           80  66.8 m  88.8 m  early-center late-edge deep-entry far-finish gentle symmetric
+       2  1 2 3           30  68.5 m  88.8 m  gentle symmetric
+
+    """
+  smallest = """
+    1 design found, 0 reversed duplicates set aside, 1 left.
+    A path 0.001 m wide, with 0.001 m of grass between rings, needs a lawn 0.1 m across.
+
+    Rank  Ring order  Rhythm  Round  Square  Features
+       1  1               30  0.0 m   0.0 m  early-center late-edge gentle symmetric
+
+    """
+  with_tool(() => {
+    expect run_command("list --rings 3 --width 0.9 --gap 0.001")
+      == CommandResult { stdout: just_over_nine }
+    expect run_command("list --rings 3 --width 0.8 --gap 0.4")
+      == CommandResult { stdout: exactly_twelve }
+    expect run_command("list --rings 1 --width 0.001 --gap 0.001")
+      == CommandResult { stdout: smallest }
+  })
+}
+
 test "the defaults and the short options are those in the README" with scenarios {
   with_tool(() => {
     expect run_command("draw")

@@ -50,7 +50,9 @@ pub fn Route.length(self) -> F64 { @pieces.sum(piece => piece.length()) }
 
 // Returns how far a ring is from the center. For stop 0, that's the edge of the lawn. The innermost
 // ring is at 2, which leaves room for a clearing, and for the lanes of the turns next to it.
-pub fn radius(rings: RingCount, stop: Int) -> F64 { F64(rings + 2 - stop) }
+pub fn whole_radius(rings: RingCount, stop: Int) -> Int { rings + 2 - stop }
+
+pub fn radius(rings: RingCount, stop: Int) -> F64 { F64(whole_radius(rings, stop)) }
 
 pub type Form = round | square
 
