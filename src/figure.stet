@@ -1,23 +1,44 @@
 // Draws one form of one design in SVG, with its center at (0, 0).
 import markup
 import math { tau }
-import ./designs { Design }
+import ./designs { Design, RingCount }
 import ./lawn { Lawn }
 import ./route { Arc, Form, Piece, Point, Route }
 
 // Every lawn is drawn this many pixels across.
-pub const size = 520.0
+const pixels_across = 520
+pub const size = F64(pixels_across)
 
 // Neither the path nor the grass is drawn thinner than this many pixels. A browser could otherwise
 // erase the path, or join each ring to the next.
-const hairline = 1.0
+const hairline = 1
+
+pub type Strip = path | grass
+
+// Returns the strip that's too thin to draw to scale, if either is. It compares whole numbers, so
+// that a strip of exactly a pixel is never taken for a thinner one.
+pub fn widened_strip(rings: RingCount, site: Lawn) -> Strip? {
+  claim never panics
+  claim (result is some(:path))
+    == (520 * site.path_width.units < lawn.millimeters_taken(site, rings))
+  claim (result is some(:grass)) == (520 * site.gap.units < lawn.millimeters_taken(site, rings))
+
+  thinnest = i128(min(site.path_width, site.gap).units)
+  if thinnest * pixels_across >= hairline * site.millimeters_across(rings) { return none }
+  if site.path_width < site.gap { :path } else { :grass }
+}
 
 pub fn number(value: F64) -> Text { value.to_fixed(2).without_trailing_zeros() }
 
 pub fn draw(design: Design, form: Form, site: Lawn) -> Html {
   rings = design.ring_count()
   pitch = size / 2.0 / route.radius(rings, 0)
-  width = (pitch * site.path_share()).clamp(hairline, pitch - hairline)
+  width = match widened_strip(rings, site) {
+    none => pitch * site.path_share()
+    some(:path) => F64(hairline)
+    some(:grass) => pitch - F64(hairline)
+  }
+
   walk = route.of(design, form)
 
   // The clearing has the same strip of grass around it as lies between two rings.

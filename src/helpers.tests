@@ -29,3 +29,16 @@ pub fn expect_lawn_fits(sentence: Str, rings: Int, site: Lawn) {
   needed = millimeters_across(rings, site)
   expect needed <= told < needed + 100
 }
+
+// Returns what a sheet adds to its sentence on the lawn. A pixel is a 520th of the lawn's true
+// size.
+pub fn scale_warning(rings: Int, site: Lawn) -> Text {
+  var warning = ""
+  for (name, width) in [("path", site.path_width), ("grass", site.gap)] {
+    if 520 * i128(width.units) < millimeters_across(rings, site) {
+      warning.add(" Not to scale: the {name} is drawn wider so that it shows.")
+    }
+  }
+
+  warning
+}

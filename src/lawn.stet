@@ -23,12 +23,12 @@ pub fn Lawn.walking_length(self, design: Design, form: Form) -> F64 {
 
 // Returns the diameter of the round form, which is also the side of the square one. It's exact for
 // any widths, which neither a float nor an Int would be.
-fn Lawn.millimeters_across(self, rings: RingCount) -> i128 {
+pub fn Lawn.millimeters_across(self, rings: RingCount) -> i128 {
   2 * route.whole_radius(rings, 0) * (i128(@path_width.units) + @gap.units)
 }
 
 // The clearing, a gap and a path on each side for each ring, and then a gap and half a path.
-spec fn millimeters_taken(site: Lawn, rings: Int) -> Int {
+pub spec fn millimeters_taken(site: Lawn, rings: Int) -> Int {
   (path, gap) = (site.path_width.units, site.gap.units)
   (3 * path + 2 * gap) + 2 * rings * (gap + path) + (2 * gap + path)
 }

@@ -68,6 +68,25 @@ test "rounds the lawn up unless it's whole tenths, and a walk to the nearest" wi
   })
 }
 
+fn note_drawn(arguments: Str) -> Text {
+  svg.parse(run_command("draw {arguments}").stdout).only("text.note").text
+}
+
+test "a sheet says when it isn't to scale, and which strip is drawn wider" with scenarios {
+  with_tool(() => {
+    expect note_drawn("--rings 2 --width 0.641 --gap 0.01")
+      == "A path 0.641 m wide, with 0.01 m of grass between rings, needs a lawn 5.3 m across."
+        + " Not to scale: the grass is drawn wider so that it shows."
+    expect note_drawn("--rings 2 --width 0.64 --gap 0.01")
+      == "A path 0.64 m wide, with 0.01 m of grass between rings, needs a lawn 5.2 m across."
+    expect note_drawn("--rings 1 --width 0.01 --gap 2")
+      == "A path 0.01 m wide, with 2 m of grass between rings, needs a lawn 12.1 m across."
+        + " Not to scale: the path is drawn wider so that it shows."
+    expect note_drawn("--rings 1")
+      == "A path 0.6 m wide, with 0.3 m of grass between rings, needs a lawn 5.4 m across."
+  })
+}
+
 test "the defaults and the short options are those in the README" with scenarios {
   with_tool(() => {
     expect run_command("draw")
@@ -242,8 +261,10 @@ fn expect_sheet(request: Request, from: Int, top: Int) {
 
   expect outcome.exit_code == 0
   page = svg.parse(outcome.stdout)
-  expect page.only("text.note").text == request.site.describe(request.rings)
-  helpers.expect_lawn_fits(page.only("text.note").text, request.rings, request.site)
+  note = page.only("text.note").text
+  expect note
+    == request.site.describe(request.rings) + helpers.scale_warning(request.rings, request.site)
+  helpers.expect_lawn_fits(note, request.rings, request.site)
 
   rows = page.all("g")
   expect rows.size == min(top, best_first.size + 1 - from)

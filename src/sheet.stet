@@ -36,11 +36,17 @@ pub fn draw(rings: RingCount, chosen: [Design], first_rank: Int, site: Lawn) -> 
     {style}
     <rect class="paper" width="{sheet_width}" height="{height}"/>
     <text class="title" x="{margin}" y="72">{title}</text>
-    <text class="note" x="{margin}" y="106">{site.describe(rings)}</text>
+    <text class="note" x="{margin}" y="106">{lawn_note(rings, site)}</text>
     {rows}</svg>
 
     """
   sheet.xml()
+}
+
+fn lawn_note(rings: RingCount, site: Lawn) -> Text {
+  sizes = site.describe(rings)
+  strip = figure.widened_strip(rings, site) else return sizes
+  "{sizes} Not to scale: the {strip.name} is drawn wider so that it shows."
 }
 
 fn row(design: Design, rank: Int, site: Lawn) -> Html {

@@ -57,7 +57,9 @@ fn expect_true_sizes(design: Design, site: Lawn) {
   path = read_number(site.path_width.text())
   gap = read_number(site.gap.text())
   pixel = F64(helpers.millimeters_across(rings, site)) / 1000.0 / 520.0
-  helpers.expect_lawn_fits(sheet.only("text.note").text, rings, site)
+  note = sheet.only("text.note").text
+  helpers.expect_lawn_fits(note, rings, site)
+  expect note.cut_text(" m across.").1 == helpers.scale_warning(rings, site)
 
   for plan in sheet.only("g").all("g")[1..] {
     walk = plan.only("path.walk")
@@ -67,6 +69,11 @@ fn expect_true_sizes(design: Design, site: Lawn) {
     thinner = if path < gap { width } else { path + gap - width }
     expect (thinner - max(min(path, gap), pixel)).abs() < 0.006 * pixel
 
+    // A strip that measures more than it should is named, and one that measures less never is.
+    for (name, excess) in [("path", width - path), ("grass", path - width)] {
+      if excess.abs() > 0.006 * pixel { expect note.contains("the {name} is") == (excess > 0.0) }
+    }
+
     // Rounding the path's points adds up to less than half a pixel.
     told = meters_in(plan.only("text.caption").text)
     expect (measure(walk.stroke()) * pixel - told).abs() < 0.05 + 0.5 * pixel
@@ -75,6 +82,21 @@ fn expect_true_sizes(design: Design, site: Lawn) {
 
 test "the sizes are true for any width and gap" (rings: RingCount, pick: u16, site: Lawn) {
   expect_true_sizes(helpers.any_design(rings, pick), site)
+}
+
+// A pitch is 260 / (rings + 2) pixels, so these strips are exactly a pixel wide. At the largest
+// scale, a float can't tell the extra millimeter.
+test "a strip of one pixel is to scale, and isn't if the other is a millimeter wider" {
+  rings = each(1..=11)
+  scale = each(1, 7, 10_000_000_000_000_001)
+  extra = each(-1, 0, 1)
+  thin: lawn.Width = lawn.Meters.units(scale * (rings + 2))
+  thick: lawn.Width = lawn.Meters.units(scale * (260 - (rings + 2)) + extra)
+  design = helpers.any_design(rings, 0)
+  for site in [Lawn { path_width: thin, gap: thick }, Lawn { path_width: thick, gap: thin }] {
+    expect draw(rings, [design], 1, site).contains("Not to scale") == (extra > 0)
+    expect_true_sizes(design, site)
+  }
 }
 
 // Here 0.1 m is much less than a pixel, so a caption's rounding can't hide a difference.
