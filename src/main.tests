@@ -1,6 +1,7 @@
 // These tests run the real main on a simulated machine.
 import server/scenarios { CommandResult, check_all_or_nothing, read_file, run_command, write_file }
 import ./helpers
+import ./picture
 import ./rhythm
 import ./route
 import ./svg
@@ -261,6 +262,8 @@ fn expect_sheet(request: Request, from: Int, top: Int) {
 
   expect outcome.exit_code == 0
   page = svg.parse(outcome.stdout)
+  picture.expect_picture(page)
+
   note = page.only("text.note").text
   expect note
     == request.site.describe(request.rings) + helpers.scale_warning(request.rings, request.site)

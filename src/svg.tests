@@ -7,16 +7,20 @@ pub data Element {
   children: List<Element> = [],
 }
 
-// Returns the outermost element. Every tag has to be closed.
+// Returns the outermost element. A browser shows an error for XML that isn't well formed, so this
+// accepts only that, and only the part of it with no entities, comments or text between elements.
 pub fn parse(source: Str) -> Element {
+  expect source.starts_with("<") and not source.has('&')
+
   var open: List<Element> = [Element { name: "document" }]
   for piece in source.split('<').list()[1..] {
     (tag, some(text)) = piece.cut('>') else panic("a tag ends")
     if tag.strip_prefix("/") is some(name) {
       closed = open.pop() else panic("an element is open")
-      expect closed.name == name
+      expect closed.name == name and text.is_blank()
       open[open.size - 1].children.push(closed)
     } else if tag.strip_suffix("/") is some(inside) {
+      expect text.is_blank()
       open[open.size - 1].children.push(element(inside, ""))
     } else {
       open.push(element(tag, text))
@@ -27,13 +31,18 @@ pub fn parse(source: Str) -> Element {
   open[0].children[0]
 }
 
+// Each attribute comes once, after a space, with its value in quotes that match.
 fn element(tag: Str, text: Str) -> Element {
-  (name, rest) = tag.cut(' ')
-  quoted = (rest else "").replace("'", "\"")
-  parts = quoted.split('"').list()
-  var attributes = Map<Text, Text>()
-  for at in 1..parts.size by 2 {
-    attributes[parts[at - 1].trim().trim_suffix("=")] = parts[at]
+  name = tag.cut(' ').0
+  var attributes = Map<Text, Text>(), rest = tag[name.size..]
+  while not rest.is_blank() {
+    (key, some(quoted)) = rest.cut('=') else panic("an attribute has a value")
+    expect key.starts_with(" ") and not attributes.has(key.trim())
+    expect quoted[0] is '"' | '\''
+
+    (value, some(after)) = quoted[1..].cut(quoted[0]) else panic("a value's quote is closed")
+    attributes[key.trim()] = value
+    rest = after
   }
 
   Element { name, attributes, text }
