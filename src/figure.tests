@@ -261,11 +261,7 @@ test "a rope between the rings, or for the path, is drawn a whole pixel wide" {
 // A style outranks an attribute, so a fill or a width there would undo what was measured.
 test "the path is an unfilled stroke of sand, which stands out from the grass" {
   source = sheet.draw(1, designs.all(1), 1, Lawn { path_width: 0.6, gap: 0.3 })
-  style = svg.parse(source).only("style").text
-  rules = Map.of(style.trim().lines(), line => {
-    (selector, body) = line.cut_text(" \{ ")
-    ("{selector}", (body else "").trim_suffix(" }").split_text("; ").map(part => "{part}"))
-  })
+  rules = svg.parse(source).style_rules()
 
   [sand] = rules[".sand"] else panic("sand has only a fill")
   [grass] = rules[".grass"] else panic("grass has only a fill")
@@ -273,7 +269,6 @@ test "the path is an unfilled stroke of sand, which stands out from the grass" {
   expect rules[".walk"] == ["fill: none", sand.replace("fill", "stroke")]
 
   // No other rule reaches the path, or gives a plan's shapes an outline.
-  expect rules.size == style.trim().lines().size
   for selector, declarations in rules {
     if selector is ".walk" | ".trace" | ".rule" { continue }
     is_one_class = selector.starts_with(".") and selector[1..].bytes.all(byte => byte.is_letter())

@@ -70,7 +70,9 @@ test "rounds the lawn up unless it's whole tenths, and a walk to the nearest" wi
 }
 
 fn note_drawn(arguments: Str) -> Text {
-  svg.parse(run_command("draw {arguments}").stdout).only("text.note").text
+  page = svg.parse(run_command("draw {arguments}").stdout)
+  picture.expect_picture(page)
+  page.only("text.note").text
 }
 
 test "a sheet says when it isn't to scale, and which strip is drawn wider" with scenarios {

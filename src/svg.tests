@@ -72,6 +72,18 @@ pub fn Element.number(self, name: Str) -> F64 { read_number(@attributes.get(name
 
 pub fn read_number(text: Str) -> F64 { text.to_float() else panic("it's a number") }
 
+// Returns the declarations for each selector in a page's style. Each has to have one line.
+pub fn Element.style_rules(self) -> Map<Text, List<Text>> {
+  style = @only("style").text
+  rules = Map.of(style.trim().lines(), line => {
+    (selector, body) = line.cut_text(" \{ ")
+    ("{selector}", (body else "").trim_suffix(" }").split_text("; ").map(part => "{part}"))
+  })
+
+  expect rules.size == style.trim().lines().size
+  rules
+}
+
 pub data Point { x: F64, y: F64 }
 
 // Returns how far a group is moved. It mustn't be scaled or turned.
