@@ -23,6 +23,10 @@ Build it with `stet release -o out/labyrinths`. Then:
 | `-n`, `--top N` | for `draw`, how many designs | 3 |
 | `--from RANK` | for `draw`, the rank of the first | 1 |
 
+Both commands give the size of lawn that's needed, rounded up to the next 0.1 m. If the path or the
+grass is thinner than a pixel, which is a 520th of the lawn, `draw` widens it to one pixel and says
+on the sheet that it isn't to scale.
+
 It exits with 1 if there's no design to show, 2 for a wrong option, and 3 if it can't write. If its
 reader stops early, as `head` does, it ends quietly with 141.
 
@@ -66,6 +70,13 @@ Proved, of the ring orders and their ranking:
 - No design is ranked above one that meets more preferences, or as many with a better rhythm.
   Designs that tie are in numerical order.
 
+Proved, of the sizes, for any widths:
+
+- The size of lawn that's worked out is never smaller than the labyrinth, and is less than 0.1 m
+  larger. Writing it in the sentence is only tested.
+- The path or the grass is picked to be drawn wider just when it's thinner than a pixel. Drawing it
+  so, and naming it on the sheet, are only tested.
+
 Proved, of the commands, once their options are read:
 
 - The list is written from the ranking and the widths that the options ask for.
@@ -79,7 +90,8 @@ The rest is only tested:
 
 - **Reading the options, and printing or saving.** On generated command lines, what `list` and
   `draw` print is compared with a simple model of the ranking. That includes the list's counts,
-  scores, features and lengths. A save is tried with kills, power cuts and a failing disk.
+  scores, features and lengths, the lawn's size, and the sentence on scale. A save is tried with
+  kills, power cuts and a failing disk.
 - **The plans.** The tests read the SVG back and measure it. The path is one stroke from the edge to
   the center, takes the rings in order, and keeps clear of itself and of the clearing, at points
   that are a quarter of a ring's spacing apart. The path and the grass are each at least a pixel
@@ -89,5 +101,9 @@ The rest is only tested:
   generated widths, from a millimeter up.
 - **The rest of the sheet.** For every design, the rank, ring order, scores, features and chart
   beside its plans are its own. Plans don't overlap, or run off the sheet.
+- **That a sheet is a picture.** On generated sheets, the file is well-formed SVG in the right
+  namespace, with nothing in it that hides or clips a shape. In painting order, nothing covers its
+  words, and nothing covers a plan but that plan's own parts. The width of text is estimated.
 
-No test renders the SVG, so none shows how its fonts look or whether its text fits.
+No test renders the SVG, so none shows how its fonts look or whether its text fits. With a path or a
+gap of some 100,000 km, the end of the sentence on scale can run off the sheet.
