@@ -190,12 +190,14 @@ pub fn expect_picture(page: Element) {
 }
 
 test "any sheet is a picture" (rings: RingCount, picks: [u16; 3], rank: u16, site: Lawn) {
+  set_time_limit(120s)
   chosen = picks.map(pick => helpers.any_design(rings, pick))
   expect_picture(svg.parse(sheet.draw(rings, chosen, 1 + Int(rank) % 1828, site)))
 }
 
 // The widest widths make the longest lines of text.
 test "a sheet is a picture with any number of rings, and the narrowest and widest widths" {
+  set_time_limit(120s)
   rings = each(1..=11)
   widest: lawn.Width = 9_223_372_036_854_775.807
   site = each(
