@@ -20,6 +20,10 @@ None.
 10. A sheet says that it isn't to scale just when the path or the grass is drawn wider than it is,
     and it names the right one.
 11. A sheet opens as a picture, with nothing covering its plans or its words.
+12. The pegs, joined as the table says, give the very path that `draw` draws for that design and
+    form, to within rounding.
+13. I'm never given pegs for a design that can't be walked, lacks a required feature, or isn't the
+    one that I picked.
 
 ## Other rules
 - The rhythm score is sway, variety and echo, as src/rhythm.stet works them out.
@@ -46,3 +50,17 @@ None.
   of exactly one pixel is to scale, and `list` never has the sentence.
 - `draw` draws fewer than `--top` if the ranking ends first. If there's nothing to show, no file is
   written. Otherwise `--out` replaces the file.
+- Pegs stand on the path's middle line: where it enters the lawn, at the very center, and wherever
+  it changes from one straight line or circle to another. There are no others, so a U-turn around one
+  pivot is one row, and no two pegs share a spot.
+- Each figure in the table of pegs is rounded from its true value to the nearest millimeter. An exact
+  half may go either way, and zero has no minus sign. The widths are the true ones, even where a
+  sheet draws a strip wider.
+- For the amounts, the path's length is the unrounded walking length less half the clearing's size.
+  The surface is that length times the path's width, plus the clearing's area. The edging is twice
+  that length, plus the clearing's perimeter, less the path's width. Each is rounded up to a whole
+  number, unless it's one already, and is written with no commas.
+- The numbers in `--order` are plain digits, with any amount of white space between or around them.
+- `--order` clashes with a `--rank` or a `--rings` that's typed, even one that has its default value.
+- `stake` accepts a lawn of exactly 1,000 m. A reason to exit with 2 comes before one to exit with 1.
+- If an order lacks several required features, the reason names each of them once.
