@@ -43,10 +43,38 @@ pub fn Piece.point_at(self, fraction: F64) -> Point {
   }
 }
 
+// Returns the one piece that these two make, if `next` carries on along the same line or circle. A
+// route never doubles back. The comparisons are exact, since a lane's x and a square route's
+// corners are whole numbers, and bends that share a center work it out from the same numbers.
+fn Piece.joined_to(self, next: Piece) -> Piece? {
+  match (self, next) {
+    (:line(from, _), :line(_, to)) if from.x == to.x or from.y == to.y => :line(from, to)
+    (:arc(first), :arc(second)) if first.center == second.center => {
+      :arc(Arc { ..first, sweep: first.sweep + second.sweep })
+    }
+    else => none
+  }
+}
+
 // The pieces run from the edge of the lawn to the center.
 pub data Route { pieces: List<Piece> }
 
 pub fn Route.length(self) -> F64 { @pieces.sum(piece => piece.length()) }
+
+// Returns the same route, with one piece for each straight line or circle that it follows.
+pub fn Route.legs(self) -> List<Piece> {
+  var legs = List<Piece>()
+  for piece in @pieces {
+    if piece.length() == 0.0 { continue }
+    if legs.last()?.joined_to(piece) is some(longer) {
+      legs[legs.size - 1] = longer
+    } else {
+      legs.push(piece)
+    }
+  }
+
+  legs
+}
 
 // Returns how far a ring is from the center. For stop 0, that's the edge of the lawn. The innermost
 // ring is at 2, which leaves room for a clearing, and for the lanes of the turns next to it.

@@ -73,13 +73,13 @@ test "a round route runs from the edge to the center, with no gap or kink" {
 const spacing = 0.25
 
 // Returns points at equal distances along a route.
-fn footsteps(route: Route) -> List<Point> {
+fn footsteps(route: Route, stride: F64 = spacing) -> List<Point> {
   var points = List<Point>(), along = 0.0
   for piece in route.pieces {
     length = piece.length()
     while along < length {
       points.push(piece.point_at(along / length))
-      along += spacing
+      along += stride
     }
 
     along -= length
@@ -137,4 +137,29 @@ test "the length of the smallest round route, worked out by hand" {
   bends = 0.5 * (tau / 4.0 - angle_on) + 0.5 * (tau / 4.0 + angle_off)
   ring = 2.0 * (tau - angle_on - angle_off)
   expect (round(designs.all(1)[0]).length() - (lanes + bends + ring)).abs() < tolerance
+}
+
+fn is_on_one_line_or_circle(first: Piece, second: Piece) -> Bool {
+  match (first, second) {
+    (:line(_, _), :line(_, _)) => first.heading(1.0).distance_to(second.heading(0.0)) < tolerance
+    (:arc(a), :arc(b)) => a.center.distance_to(b.center) < tolerance
+    else => false
+  }
+}
+
+test "a route's legs follow it, and each is on another line or circle than the last" {
+  set_time_limit(120s)
+  form = each(Form.all)
+  for design in designs.all(each(1..=11)) {
+    route = of(design, form)
+    legs = route.legs()
+    expect legs.all(leg => leg.length() > 0.01)
+    for at in 1..legs.size { expect not is_on_one_line_or_circle(legs[at - 1], legs[at]) }
+
+    // This is out of step with the grid, so that no footstep falls at the very end.
+    stride = 2.0.sqrt()
+    (expected, walked) = (footsteps(route, stride), footsteps(Route { pieces: legs }, stride))
+    expect walked.size == expected.size
+    for at, point in walked { expect point.distance_to(expected[at]) < tolerance }
+  }
 }
