@@ -1,0 +1,44 @@
+// Says where to put the pegs that set a design out on the lawn.
+import unicode
+import ./designs { Design }
+import ./lawn { Lawn, Meters }
+import ./route { Form, Piece, Point }
+
+// Returns a table with a peg at the start of the route, and one at the end of each of its legs.
+pub fn table_of(design: Design, form: Form, site: Lawn) -> Text {
+  legs = route.of(design, form).legs()
+  var rows: List<List<Text>> = [
+    ["Peg", "X", "Y", "Tape", "Walked", "Way", "Pivot X", "Pivot Y", "Inner", "Outer"],
+    peg_cells(1, legs[0].point_at(0.0), 0.0, site) + ["start"],
+  ]
+
+  var walked = 0.0
+  for index, leg in legs {
+    walked += leg.length()
+    rows.push(peg_cells(index + 2, leg.point_at(1.0), walked, site) + way_cells(leg, site))
+  }
+
+  unicode.format_table(rows, rows[0].map(title => if title == "Way" { :left } else { :right }))
+}
+
+fn peg_cells(number: Int, spot: Point, walked: F64, site: Lawn) -> List<Text> {
+  ["{number}"] + figures([spot.x, spot.y, spot.x.hypot(spot.y), walked], site)
+}
+
+fn way_cells(leg: Piece, site: Lawn) -> List<Text> {
+  :arc(arc) = leg else return ["straight"]
+
+  // A walker who goes clockwise is curving to the right.
+  way = if arc.sweep > 0.0 { "right" } else { "left" }
+  half_path = site.path_share() / 2.0
+  (inner, outer) = (arc.radius - half_path, arc.radius + half_path)
+  [way] + figures([arc.center.x, arc.center.y, inner, outer], site)
+}
+
+// Writes distances in pitches as meters. Unlike a float, a Meters has no negative zero.
+fn figures(distances: [F64], site: Lawn) -> List<Text> {
+  distances.map(pitches => {
+    meters = Meters.from_float(pitches * site.pitch(), :half_even) else panic("it's on the lawn")
+    meters.text()
+  })
+}
