@@ -1,4 +1,5 @@
 // Turns a route's pitches into meters.
+import math { pi }
 import ./designs { Design, RingCount }
 import ./route { Form }
 
@@ -47,5 +48,30 @@ pub fn Lawn.describe(self, rings: RingCount) -> Text {
   tenths = @tenths_needed(rings)
   "A path {path} m wide, with {gap} m of grass between rings, needs a lawn {tenths / 10}.{tenths % 10} m across."
 }
+
+// Returns the diameter of the round clearing, which is also the side of the square one.
+pub fn Lawn.clearing(self) -> Meters { @path_width * 3 + @gap * 2 }
+
+// The surface is in square meters and the edging in meters, each rounded up.
+pub data Amounts { surface: Int, edging: Int }
+
+// This works in millimeters. The square form's sizes are then whole numbers or halves, which a
+// float holds exactly on any lawn that can be staked, so an amount that's whole isn't rounded up.
+pub fn Lawn.amounts(self, design: Design, form: Form) -> Amounts {
+  (width, clearing) = (F64(@path_width.units), F64(@clearing().units))
+  length = route.of(design, form).length() * F64((@path_width + @gap).units) - clearing / 2.0
+  perimeter = match form {
+    :round => pi * clearing
+    :square => 4.0 * clearing
+  }
+
+  area = perimeter * clearing / 4.0  // This is true of both a circle and a square.
+  Amounts {
+    surface: rounded_up((length * width + area) / 1_000_000.0),
+    edging: rounded_up((2.0 * length + perimeter - width) / 1000.0),
+  }
+}
+
+fn rounded_up(amount: F64) -> Int { amount.ceil().to_int() else panic("the lawn can be staked") }
 
 pub fn length_text(length: F64) -> Text { "{length.to_fixed(1)} m" }
