@@ -6,7 +6,9 @@ import ./designs { Design, RingCount }
 import ./features { Feature }
 import ./lawn { Lawn, Width }
 import ./listing
+import ./pegs
 import ./ranking { Ranking, Wishes }
+import ./route { Form }
 import ./sheet
 
 // Finds the labyrinths that can be laid out on a lawn, and ranks them by their walking rhythm.
@@ -19,10 +21,13 @@ data Options {
   out: cli.File?,            // save to this file, and don't print
   command: Command,
 }
+  where command is not :stake(_) or pegs.can_stake(rings, Lawn { path_width: width, gap }),
+    "the lawn would be over 1,000 m wide, which is too large to stake"
 
 type Command =
-  | list        // list the designs, best first
-  | draw(Draw)  // draw the best designs as SVG, in round and square forms
+  | list          // list the designs, best first
+  | draw(Draw)    // draw the best designs as SVG, in round and square forms
+  | stake(Stake)  // say where the pegs go for one design, and what materials it takes
 
 type Positive = Int where it >= 1, "has to be at least 1"
 
@@ -32,6 +37,13 @@ data Draw {
 }
 
 Draw is cli.Cli { top as "-n --top N", from as "--from RANK" }
+
+data Stake {
+  form: Form = :round,  // the shape to set out
+  rank: Positive = 1,   // pick the design that's listed at this rank
+}
+
+Stake is cli.Cli { form as "--form", rank as "--rank N" }
 
 Options is cli.Cli {
   rings as "-r --rings N",
@@ -85,18 +97,28 @@ claim before sheet.draw(_, chosen, _, _) {
 
 type NothingToShow { message: Text }
 
-fn drawing(ranked: Ranking, draw: Draw, site: Lawn) -> Text {
+// Returns the designs from this rank on, of which there's at least one.
+fn from_rank(ranked: Ranking, rank: Positive) -> [Design] {
   last_rank = ranked.best_first.size
-  if draw.from > last_rank {
-    fail NothingToShow { message: "there's no design at rank {draw.from}: the last is {last_rank}" }
+  if rank > last_rank {
+    fail NothingToShow { message: "there's no design at rank {rank}: the last is {last_rank}" }
   }
 
-  chosen = ranked.best_first[draw.from - 1..].first_items(draw.top)
+  ranked.best_first[rank - 1..]
+}
+
+fn drawing(ranked: Ranking, draw: Draw, site: Lawn) -> Text {
+  chosen = from_rank(ranked, draw.from).first_items(draw.top)
   sheet.draw(ranked.rings, chosen, draw.from, site)
 }
 
 spec fn has_nothing_to_show(options: Options) -> Bool {
-  first_rank = if options.command is :draw(draw) { draw.from } else { 1 }
+  first_rank = match options.command {
+    :list => 1
+    :draw(draw) => draw.from
+    :stake(stake) => stake.rank
+  }
+
   ranking.rank(options.rings, wishes_in(options)).best_first.size < first_rank
 }
 
@@ -104,7 +126,8 @@ fn output(options: Options) -> Text {
   claim fails == has_nothing_to_show(options)
   claim if succeeds {
     (any listing.text(_, _) returned list { result == list })
-      or any sheet.draw(_, _, _, _) returned svg { result == svg }
+      or (any sheet.draw(_, _, _, _) returned svg { result == svg })
+      or any pegs.text(_, _, _) returned guide { result == guide }
   }
 
   wishes = Wishes { required: options.required, preferred: options.preferred }
@@ -118,6 +141,7 @@ fn output(options: Options) -> Text {
   match options.command {
     :list => listing.text(ranked, site)
     :draw(draw) => drawing(ranked, draw, site)
+    :stake(stake) => pegs.text(from_rank(ranked, stake.rank)[0], stake.form, site)
   }
 }
 

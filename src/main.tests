@@ -310,7 +310,7 @@ test "lists and draws as the model does with eleven rings, down to the last rank
 }
 
 test "saves what it would have printed" with scenarios {
-  command = each("list", "draw")
+  command = each("list", "draw", "stake")
   with_tool(() => {
     expect run_command("{command} --out saved") == CommandResult {}
     expect read_file("saved") == run_command(command).stdout
@@ -337,5 +337,168 @@ test "says so when it can't save" with scenarios {
   with_tool(() => {
     failure = run_command("draw --out missing/plan.svg")
     expect failure.exit_code == 3 and failure.stderr.contains("no such file or folder")
+  })
+}
+
+test "stakes out one ring" with scenarios {
+  stdout = """
+    Ring order 1, in round form.
+    A path 0.6 m wide, with 0.3 m of grass between rings, needs a lawn 5.4 m across.
+    The clearing is 2.4 m across. It all takes 12 sq m of surface and 31 m of edging.
+
+    Peg       X      Y   Tape  Walked  Way       Pivot X  Pivot Y  Inner  Outer
+      1  -0.900  2.546  2.700   0.000  start
+      2  -0.900  1.800  2.012   0.746  straight
+      3  -1.080  1.440  1.800   1.163  left       -1.350    1.800  0.150  0.750
+      4   0.600  1.697  1.800  10.703  right       0.000    0.000  1.500  2.100
+      5   0.000  1.273  1.273  11.562  right       0.450    1.273  0.150  0.750
+      6   0.000  0.000  0.000  12.835  straight
+
+    """
+  with_tool(() => {
+    expect run_command("stake --rings 1") == CommandResult { stdout }
+  })
+}
+
+test "stakes out the best round design of seven rings by default" with scenarios {
+  stdout = """
+    Ring order 3 2 1 4 7 6 5, in round form.
+    A path 0.6 m wide, with 0.3 m of grass between rings, needs a lawn 16.2 m across.
+    The clearing is 2.4 m across. It all takes 120 sq m of surface and 391 m of edging.
+
+    Peg       X      Y   Tape   Walked  Way       Pivot X  Pivot Y  Inner  Outer
+      1  -0.900  8.050  8.100    0.000  start
+      2  -0.900  6.364  6.427    1.686  straight
+      3  -1.800  5.091  5.400    3.348  left       -2.250    6.364  1.050  1.650
+      4   1.246  5.254  5.400   34.184  right       0.000    0.000  5.100  5.700
+      5   1.454  6.130  6.300   35.598  left        1.350    5.692  0.150  0.750
+      6  -2.100  5.940  6.300   71.574  left        0.000    0.000  6.000  6.600
+      7  -2.400  6.788  7.200   72.988  right      -2.250    6.364  0.150  0.750
+      8   1.662  7.006  7.200  114.103  right       0.000    0.000  6.900  7.500
+      9   1.038  4.379  4.500  118.344  right       1.350    5.692  1.050  1.650
+     10  -3.214  3.149  4.500  141.991  left        0.000    0.000  4.200  4.800
+     11  -1.286  1.260  1.800  146.232  left       -2.250    2.205  1.050  1.650
+     12   1.080  1.440  1.800  154.951  right       0.000    0.000  1.500  2.100
+     13   1.620  2.160  2.700  156.365  left        1.350    1.800  0.150  0.750
+     14  -1.929  1.890  2.700  169.444  left        0.000    0.000  2.400  3.000
+     15  -2.571  2.519  3.600  170.858  right      -2.250    2.205  0.150  0.750
+     16   2.160  2.880  3.600  188.296  right       0.000    0.000  3.300  3.900
+     17   0.000  1.800  1.800  191.285  right       1.350    1.800  1.050  1.650
+     18   0.000  0.000  0.000  193.085  straight
+
+    """
+  with_tool(() => { expect run_command("stake") == CommandResult { stdout } })
+}
+
+test "stakes out the square form" with scenarios {
+  stdout = """
+    Ring order 1 2, in square form.
+    A path 0.5 m wide, with 0.3 m of grass between rings, needs a lawn 6.4 m across.
+    The clearing is 2.1 m across. It all takes 21 sq m of surface and 73 m of edging.
+
+    Peg       X       Y   Tape  Walked  Way       Pivot X  Pivot Y  Inner  Outer
+      1   0.000   3.200  3.200   0.000  start
+      2   0.000   2.400  2.400   0.800  straight
+      3   2.400   2.400  3.394   3.200  straight
+      4   2.400  -2.400  3.394   8.000  straight
+      5  -2.400  -2.400  3.394  12.800  straight
+      6  -2.400   2.400  3.394  17.600  straight
+      7  -0.800   2.400  2.530  19.200  straight
+      8  -0.800   1.600  1.789  20.000  straight
+      9  -1.600   1.600  2.263  20.800  straight
+     10  -1.600  -1.600  2.263  24.000  straight
+     11   1.600  -1.600  2.263  27.200  straight
+     12   1.600   1.600  2.263  30.400  straight
+     13   0.000   1.600  1.600  32.000  straight
+     14   0.000   0.000  0.000  33.600  straight
+
+    """
+  with_tool(() => {
+    expect run_command("stake --rings 2 --form square --width 0.5") == CommandResult { stdout }
+  })
+}
+
+test "stakes out the design at a rank, with its true widths" with scenarios {
+  stdout = """
+    Ring order 5 4 1 2 3, in round form.
+    A path 0.9 m wide, with 0.01 m of grass between rings, needs a lawn 12.8 m across.
+    The clearing is 2.72 m across. It all takes 105 sq m of surface and 227 m of edging.
+
+    Peg       X      Y   Tape   Walked  Way       Pivot X  Pivot Y  Inner  Outer
+      1  -0.910  6.305  6.370    0.000  start
+      2  -0.910  2.574  2.730    3.731  straight
+      3  -1.416  1.144  1.820    5.277  left       -3.185    2.574  1.825  2.725
+      4   1.092  1.456  1.820   13.919  right       0.000    0.000  1.370  2.270
+      5   1.638  2.184  2.730   15.349  left        1.365    1.820  0.005  0.905
+      6  -2.123  1.716  2.730   28.312  left        0.000    0.000  2.280  3.180
+      7  -4.247  3.432  5.460   32.601  right      -3.185    2.574  0.915  1.815
+      8   0.496  5.437  5.460   61.544  right       0.000    0.000  5.010  5.910
+      9   0.414  4.531  4.550   62.974  right       0.455    4.984  0.005  0.905
+     10  -3.539  2.860  4.550   87.093  left        0.000    0.000  4.100  5.000
+     11  -2.831  2.288  3.640   88.523  left       -3.185    2.574  0.005  0.905
+     12   2.184  2.912  3.640  105.808  right       0.000    0.000  3.190  4.090
+     13   0.000  1.820  1.820  108.830  right       1.365    1.820  0.915  1.815
+     14   0.000  0.000  0.000  110.650  straight
+
+    """
+  with_tool(() => {
+    expect run_command(
+      "stake --rings 5 --width 0.9 --gap 0.01 --require deep-entry --prefer early-center --rank 2"
+    ) == CommandResult { stdout }
+  })
+}
+
+// A refusal gives its reason, and prints and saves nothing.
+fn expect_no_pegs(arguments: Str, exit_code: Int, reason: Str) {
+  for out in ["", "--out pegs.txt"] {
+    refusal = run_command("stake {arguments} {out}")
+    expect refusal.exit_code == exit_code and refusal.stdout == ""
+    expect refusal.stderr.contains(reason) and read_file("pegs.txt") is none
+  }
+}
+
+test "gives no pegs when there's no design at the rank" with scenarios {
+  with_tool(() => {
+    expect_no_pegs("--rings 3 --rank 3", 1, "there's no design at rank 3: the last is 2")
+    expect_no_pegs("--rings 2 --require deep-entry", 1, "no design with 2 rings has all")
+    expect_no_pegs("--rank 0", 2, "has to be at least 1")
+    expect_no_pegs("--form oval", 2, "--form")
+  })
+}
+
+test "stakes a lawn of 1,000 m and no more, though a larger one is listed and drawn"
+    with scenarios {
+  with_tool(() => {
+    expect run_command("stake --rings 3 --width 20 --gap 80").stdout
+      .contains("needs a lawn 1000.0 m across.\nThe clearing is 220 m across.")
+    for widths in ["--width 20 --gap 80.001", "--width 9223372036854775.807"] {
+      expect_no_pegs("--rings 3 {widths}", 2, "over 1,000 m")
+      expect_no_pegs("--rings 3 {widths} --rank 3", 2, "over 1,000 m")
+      expect run_command("list --rings 3 {widths}").exit_code == 0
+      expect run_command("draw --rings 3 {widths}").exit_code == 0
+    }
+  })
+}
+
+fn expect_pegs(request: Request, rank: Int, form: Form) {
+  best_first = request.best_first()
+  arguments = "{request.arguments()} --rank {rank} --form {form.name}"
+  if helpers.millimeters_across(request.rings, request.site) > 1_000_000 {
+    expect_no_pegs(arguments, 2, "over 1,000 m")
+  } else if best_first.size < rank {
+    expect_no_pegs(arguments, 1, "no design")
+  } else {
+    stdout = pegs.text(best_first[rank - 1], form, request.site)
+    expect run_command("stake {arguments}") == CommandResult { stdout }
+  }
+}
+
+test "stakes what a simple model does" (request: Request, rank: Small, form: Form) with scenarios {
+  set_time_limit(120s)
+  with_tool(() => {
+    expect_pegs(request, rank, form)
+
+    // Generated widths are often too large to stake.
+    expect_pegs(Request { ..request, site: Lawn { path_width: 0.9, gap: 0.15 } }, rank, form)
   })
 }

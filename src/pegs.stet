@@ -1,11 +1,34 @@
 // Says where to put the pegs that set a design out on the lawn.
 import unicode
-import ./designs { Design }
+import ./designs { Design, RingCount }
 import ./lawn { Lawn, Meters }
 import ./route { Form, Piece, Point }
 
+const max_meters_across = 1000
+
+pub fn can_stake(rings: RingCount, site: Lawn) -> Bool {
+  claim never panics
+  claim result == (lawn.millimeters_taken(site, rings) <= 1_000_000)
+
+  site.millimeters_across(rings) <= 1000 * max_meters_across
+}
+
+pub fn text(design: Design, form: Form, site: Lawn) -> Text {
+  proved require can_stake(design.ring_count(), site)
+
+  clearing = site.clearing().text().without_trailing_zeros()
+  amounts = site.amounts(design, form)
+  """
+    Ring order {design}, in {form.name} form.
+    {site.describe(design.ring_count())}
+    The clearing is {clearing} m across. It all takes {amounts.surface} sq m of surface and {amounts.edging} m of edging.
+
+    {table_of(design, form, site)}
+    """
+}
+
 // Returns a table with a peg at the start of the route, and one at the end of each of its legs.
-pub fn table_of(design: Design, form: Form, site: Lawn) -> Text {
+fn table_of(design: Design, form: Form, site: Lawn) -> Text {
   legs = route.of(design, form).legs()
   var rows: List<List<Text>> = [
     ["Peg", "X", "Y", "Tape", "Walked", "Way", "Pivot X", "Pivot Y", "Inner", "Outer"],
