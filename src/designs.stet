@@ -123,6 +123,17 @@ pub fn all(rings: RingCount) -> List<Design> {
   completions([0], rings)
 }
 
+// Returns the design that walks its rings in this order, if there is one.
+pub fn with_order(order: [Int]) -> Design? {
+  claim if result is some(design) { design.order() == order }
+  claim every design: Design {
+    if design.order() == order { result is not none }
+  }
+
+  rings = try RingCount.of(order.size)
+  all(rings).first_where(design => design.order() == order)
+}
+
 pub fn Design.ring_count(self) -> RingCount { @stops.size - 2 }
 
 // Returns the rings in the order that they're walked.

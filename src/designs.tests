@@ -47,3 +47,15 @@ test "matches trying every order of the rings" {
     .filter(stops => nests_like_brackets(stops, 0) and nests_like_brackets(stops, 1))
   expect all(rings).map(design => design.stops) == expected.sorted()
 }
+
+test "finds the design for an order just when its turns nest" {
+  rings = each(1..7)
+  for order in permutations(rings) {
+    stops = [0] + order + [rings + 1]
+    if nests_like_brackets(stops, 0) and nests_like_brackets(stops, 1) {
+      expect with_order(order)?.stops == stops
+    } else {
+      expect with_order(order) is none
+    }
+  }
+}

@@ -8,12 +8,13 @@ import ./lawn { Lawn, Width }
 import ./listing
 import ./pegs
 import ./ranking { Ranking, Wishes }
+import ./ring_order { RingOrder }
 import ./route { Form }
 import ./sheet
 
 // Finds the labyrinths that can be laid out on a lawn, and ranks them by their walking rhythm.
 data Options {
-  rings: RingCount = 7,      // how many rings, from 1 to 11
+  rings: RingCount?,         // how many rings, from 1 to 11 (7 by default)
   width: Width = 0.6,        // how wide the path is, in meters
   gap: Width = 0.3,          // how wide the grass between rings is, in meters
   required: List<Feature>,   // leave out the designs that lack this feature
@@ -21,8 +22,15 @@ data Options {
   out: cli.File?,            // save to this file, and don't print
   command: Command,
 }
-  where command is not :stake(_) or pegs.can_stake(rings, Lawn { path_width: width, gap }),
+  where rings is none or rings == ring_count(rings, command), "--rings disagrees with --order",
+    command is not :stake(_)
+      or pegs.can_stake(ring_count(rings, command), Lawn { path_width: width, gap }),
     "the lawn would be over 1,000 m wide, which is too large to stake"
+
+fn ring_count(rings: RingCount?, command: Command) -> RingCount {
+  if command is :stake(stake) and stake.order is some(order) { return order.rings.size }
+  rings else 7
+}
 
 type Command =
   | list          // list the designs, best first
@@ -40,10 +48,13 @@ Draw is cli.Cli { top as "-n --top N", from as "--from RANK" }
 
 data Stake {
   form: Form = :round,  // the shape to set out
-  rank: Positive = 1,   // pick the design that's listed at this rank
-}
+  rank: Positive?,      // pick the design that's listed at this rank (1 by default)
+  order: RingOrder?,    // pick the design with this ring order, such as "3 2 1 4"
+} where rank is none or order is none, "--order can't be used with --rank"
 
-Stake is cli.Cli { form as "--form", rank as "--rank N" }
+Stake is cli.Cli {
+  form as "--form", rank as "--rank N", order as "--order RINGS"
+}
 
 Options is cli.Cli {
   rings as "-r --rings N",
@@ -54,6 +65,8 @@ Options is cli.Cli {
   out as "-o --out FILE",
   command as "COMMAND"
 }
+
+spec fn rings_in(options: Options) -> RingCount { options.rings else 7 }
 
 spec fn wishes_in(options: Options) -> Wishes {
   Wishes { required: options.required, preferred: options.preferred }
@@ -70,7 +83,7 @@ spec fn are_ranks_asked_for(chosen: [Design], best_first: [Design], draw: Draw) 
 claim before listing.text(ranked, site) {
   any cli.read<Options>(_, _, _, _, _) returned options {
     options.command is :list
-      and ranked == ranking.rank(options.rings, wishes_in(options))
+      and ranked == ranking.rank(rings_in(options), wishes_in(options))
       and site == site_in(options)
   }
 }
@@ -80,7 +93,7 @@ claim before sheet.draw(rings, chosen, first_rank, site) {
   any cli.read<Options>(_, _, _, _, _) returned options {
     options.command is :draw(draw)
       and are_ranks_asked_for(chosen, ranking.rank(rings, wishes_in(options)).best_first, draw)
-      and rings == options.rings
+      and rings == rings_in(options)
       and first_rank == draw.from
       and site == site_in(options)
   }
@@ -112,14 +125,30 @@ fn drawing(ranked: Ranking, draw: Draw, site: Lawn) -> Text {
   sheet.draw(ranked.rings, chosen, draw.from, site)
 }
 
+fn design_with(order: RingOrder, required: [Feature]) -> Design {
+  design = ring_order.design(order)
+  lacking =
+    Feature.all.filter(feature => required.has(feature) and not features.has(design, feature))
+  if not lacking.is_empty() {
+    names = lacking.map(feature => feature.label()).join(", ")
+    fail NothingToShow { message: "ring order {design} lacks what's required: {names}" }
+  }
+
+  design
+}
+
 spec fn has_nothing_to_show(options: Options) -> Bool {
+  if options.command is :stake(stake) and stake.order is some(order) {
+    return any feature in options.required { not features.has(ring_order.design(order), feature) }
+  }
+
   first_rank = match options.command {
     :list => 1
     :draw(draw) => draw.from
-    :stake(stake) => stake.rank
+    :stake(stake) => stake.rank else 1
   }
 
-  ranking.rank(options.rings, wishes_in(options)).best_first.size < first_rank
+  ranking.rank(rings_in(options), wishes_in(options)).best_first.size < first_rank
 }
 
 fn output(options: Options) -> Text {
@@ -130,18 +159,22 @@ fn output(options: Options) -> Text {
       or any pegs.text(_, _, _) returned guide { result == guide }
   }
 
+  site = Lawn { path_width: options.width, gap: options.gap }
+  if options.command is :stake(stake) and stake.order is some(order) {
+    return pegs.text(design_with(order, options.required), stake.form, site)
+  }
+
   wishes = Wishes { required: options.required, preferred: options.preferred }
-  ranked = ranking.rank(options.rings, wishes)
+  ranked = ranking.rank(ring_count(options.rings, options.command), wishes)
   if ranked.best_first.is_empty() {
-    rings = options.rings.with_noun("ring", "rings")
+    rings = ranked.rings.with_noun("ring", "rings")
     fail NothingToShow { message: "no design with {rings} has all the required features" }
   }
 
-  site = Lawn { path_width: options.width, gap: options.gap }
   match options.command {
     :list => listing.text(ranked, site)
     :draw(draw) => drawing(ranked, draw, site)
-    :stake(stake) => pegs.text(from_rank(ranked, stake.rank)[0], stake.form, site)
+    :stake(stake) => pegs.text(from_rank(ranked, stake.rank else 1)[0], stake.form, site)
   }
 }
 

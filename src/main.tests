@@ -502,3 +502,101 @@ test "stakes what a simple model does" (request: Request, rank: Small, form: For
     expect_pegs(Request { ..request, site: Lawn { path_width: 0.9, gap: 0.15 } }, rank, form)
   })
 }
+
+test "stakes out a ring order that's set aside as a reversal" with scenarios {
+  stdout = """
+    Ring order 3 2 1 4, in round form.
+    A path 1.2 m wide, with 0.4 m of grass between rings, needs a lawn 19.2 m across.
+    The clearing is 4.4 m across. It all takes 178 sq m of surface and 284 m of edging.
+
+    Peg       X      Y   Tape   Walked  Way       Pivot X  Pivot Y  Inner  Outer
+      1   0.000  9.600  9.600    0.000  start
+      2   0.000  6.788  6.788    2.812  straight
+      3   1.600  4.525  4.800    5.766  right       2.400    6.788  1.800  3.000
+      4  -3.429  3.359  4.800   30.475  left        0.000    0.000  4.200  5.400
+      5  -4.571  4.479  6.400   32.989  right      -4.000    3.919  0.200  1.400
+      6   2.133  6.034  6.400   65.934  right       0.000    0.000  5.800  7.000
+      7   2.667  7.542  8.000   68.447  left        2.400    6.788  0.200  1.400
+      8  -5.714  5.599  8.000  109.629  left        0.000    0.000  7.400  8.600
+      9  -2.286  2.240  3.200  117.169  left       -4.000    3.919  1.800  3.000
+     10   1.067  3.017  3.200  133.642  right       0.000    0.000  2.600  3.800
+     11   0.000  2.263  2.263  135.170  right       0.800    2.263  0.200  1.400
+     12   0.000  0.000  0.000  137.433  straight
+
+    """
+  with_tool(() => {
+    expect run_command("stake --order '3 2 1 4' --width 1.2 --gap 0.4") == CommandResult { stdout }
+  })
+}
+
+test "an order sets the rings, whatever is preferred or agrees with it" with scenarios {
+  extra = each("", "--rings 4", "--prefer symmetric", "--require deep-entry --require gentle")
+  order = each("3 2 1 4", " 3  2 1 4 ")
+  with_tool(() => {
+    stdout = pegs.text(helpers.design([3, 2, 1, 4]), :square, Lawn { path_width: 0.6, gap: 0.3 })
+    expect run_command("stake --order '{order}' --form square {extra}") == CommandResult { stdout }
+  })
+}
+
+test "stakes any design by its order, if it has what's required" (
+  rings: RingCount,
+  pick: u16,
+  required: Few,
+  form: Form,
+) with scenarios {
+  set_time_limit(120s)
+  design = helpers.any_design(rings, pick)
+  var arguments = "--order '{design}' --form {form.name}"
+  for feature in required { arguments.add(" --require {word_for(feature)}") }
+  lacking = required.filter(feature => not features.has(design, feature))
+  with_tool(() => {
+    if lacking.is_empty() {
+      stdout = pegs.text(design, form, Lawn { path_width: 0.6, gap: 0.3 })
+      expect run_command("stake {arguments}") == CommandResult { stdout }
+    }
+
+    for feature in lacking { expect_no_pegs(arguments, 1, word_for(feature)) }
+  })
+}
+
+test "names just the required features that an order lacks" with scenarios {
+  stderr = "labyrinths: ring order 1 2 3 lacks what's required: deep-entry, far-finish\n"
+  required = "--require far-finish --require gentle --require deep-entry --require far-finish"
+  with_tool(() => {
+    expect_no_pegs("--order '1 2 3' --require deep-entry", 1, "deep-entry")
+    expect run_command("stake --order '1 2 3' {required}") == CommandResult { exit_code: 1, stderr }
+  })
+}
+
+// Exiting with 2 comes first, even where the order also lacks a required feature.
+test "refuses an order that can't be walked, or that clashes with other options" with scenarios {
+  required = each("", "--require deep-entry")
+  with_tool(() => {
+    for (arguments, reason) in [
+      ("--order '2 1 3'", "cross"),
+      ("--order '2 1'", "cross"),
+      ("--order '1 2 3 4 5 6 7 8 9 11 10'", "cross"),
+      ("--order '1 1 2'", "once each"),
+      ("--order '1 2 4'", "once each"),
+      ("--order '0 1 2'", "once each"),
+      ("--order ''", "from 1 to 11 rings"),
+      ("--order '1 2 3 4 5 6 7 8 9 10 11 12'", "from 1 to 11 rings"),
+      ("--order '1,2,3'", "ring numbers"),
+      ("--order '1 -2 3'", "ring numbers"),
+      ("--order '1 99999999999999999999'", "ring numbers"),
+      ("--order '1 2 3' --rank 1", "--rank"),
+      ("--order '1 2 3' --rings 7", "--rings"),
+      ("--order '1 2 3' --rings 2", "--rings"),
+    ] {
+      expect_no_pegs("{arguments} {required}", 2, reason)
+    }
+  })
+}
+
+test "the limit on the lawn goes by an order's own rings" with scenarios {
+  with_tool(() => {
+    expect run_command("stake --order '1 2 3' --width 20 --gap 80").exit_code == 0
+    expect_no_pegs("--order '1 2 3' --width 20 --gap 80.001 --require deep-entry", 2, "1,000 m")
+    expect_no_pegs("--order '1 2 3 4 5 6 7 8 9' --width 20 --gap 30", 2, "1,000 m")
+  })
+}
