@@ -108,6 +108,31 @@ claim before sheet.draw(_, chosen, _, _) {
   }
 }
 
+spec fn is_picked(design: Design, stake: Stake, options: Options) -> Bool {
+  if stake.order is some(order) { return design.order() == order.rings }
+  best_first = ranking.rank(rings_in(options), wishes_in(options)).best_first
+  best_first.get((stake.rank else 1) - 1) == design
+}
+
+// The pegs are for the design that was picked, in the form and with the widths that were asked for.
+claim before pegs.text(design, form, site) {
+  any cli.read<Options>(_, _, _, _, _) returned options {
+    options.command is :stake(stake)
+      and is_picked(design, stake, options)
+      and form == stake.form
+      and site == site_in(options)
+  }
+}
+
+// However it was picked, a design that the planner ruled out is never staked, and nor is one with
+// another number of rings than they typed.
+claim before pegs.text(design, _, _) {
+  any cli.read<Options>(_, _, _, _, _) returned options {
+    (every feature in options.required { features.has(design, feature) })
+      and (options.rings is none or options.rings == design.ring_count())
+  }
+}
+
 type NothingToShow { message: Text }
 
 // Returns the designs from this rank on, of which there's at least one.

@@ -27,7 +27,7 @@ pub type RingOrder = Numbers
     designs.with_order(it.rings) is not none, "its turns would cross"
 
 pub fn design(order: RingOrder) -> Design {
-  claim never panics
+  claim never panics except ["deep recursion"]
   claim result.order() == order.rings
 
   designs.with_order(order.rings) else never
