@@ -51,11 +51,11 @@ None.
 - `draw` draws fewer than `--top` if the ranking ends first. If there's nothing to show, no file is
   written. Otherwise `--out` replaces the file.
 - Pegs stand on the path's middle line: where it enters the lawn, at the very center, and wherever
-  it changes from one straight line or circle to another. There are no others, so a U-turn around one
-  pivot is one row, and no two pegs share a spot.
-- Each figure in the table of pegs is rounded from its true value to the nearest millimeter. An exact
-  half may go either way, and zero has no minus sign. The widths are the true ones, even where a
-  sheet draws a strip wider.
+  it changes from one straight line or circle to another. There are no others, so a U-turn around
+  one pivot is one row, and no two pegs share a spot.
+- Each figure in the table of pegs is rounded from its true value to the nearest millimeter. An
+  exact half may go either way, and zero has no minus sign. The widths are the true ones, even where
+  a sheet draws a strip wider.
 - For the amounts, the path's length is the unrounded walking length less half the clearing's size.
   The surface is that length times the path's width, plus the clearing's area. The edging is twice
   that length, plus the clearing's perimeter, less the path's width. Each is rounded up to a whole

@@ -2,7 +2,7 @@
 
 Lists the ways a single path can visit up to eleven concentric rings without crossing itself, ranks
 them by their walking rhythm, and draws the best in round and square forms as SVG, with their
-walking lengths.
+walking lengths. For the one that you choose, it says where the pegs go and what materials it takes.
 
 ## Running it
 
@@ -11,6 +11,7 @@ Build it with `stet release -o out/labyrinths`. Then:
     out/labyrinths list --rings 7
     out/labyrinths draw --rings 7 --width 0.9 --out plan.svg
     out/labyrinths draw --rings 11 --require symmetric --prefer early-center --top 2 --out plan.svg
+    out/labyrinths stake --order "3 2 1 4" --form square
 
 | Option | Meaning | Default |
 |-|-|-|
@@ -19,16 +20,40 @@ Build it with `stet release -o out/labyrinths`. Then:
 | `--gap METERS` | the width of the grass between rings | 0.3 |
 | `--require FEATURE` | leave out the designs that lack it (can be repeated) | |
 | `--prefer FEATURE` | rank the designs that have it first (can be repeated) | |
-| `-o`, `--out FILE` | save the list or the drawing | print it |
+| `-o`, `--out FILE` | save the list, the drawing or the pegs | print it |
 | `-n`, `--top N` | for `draw`, how many designs | 3 |
 | `--from RANK` | for `draw`, the rank of the first | 1 |
+| `--form FORM` | for `stake`, `round` or `square` | round |
+| `--rank N` | for `stake`, the design that `list` has at this rank | 1 |
+| `--order RINGS` | for `stake`, the design with this ring order, in place of a rank | |
 
-Both commands give the size of lawn that's needed, rounded up to the next 0.1 m. If the path or the
+Each command gives the size of lawn that's needed, rounded up to the next 0.1 m. If the path or the
 grass is thinner than a pixel, which is a 520th of the lawn, `draw` widens it to one pixel and says
 on the sheet that it isn't to scale.
 
 It exits with 1 if there's no design to show, 2 for a wrong option, and 3 if it can't write. If its
 reader stops early, as `head` does, it ends quietly with 141.
+
+## Staking one out
+
+`stake` gives the sizes of the lawn and the clearing, the surface and edging to order, and a table
+of pegs on the path's middle line, in walking order. Its figures are in meters, to the millimeter.
+
+| Column | Meaning |
+|-|-|
+| X, Y | from the center. Facing it from the entrance, X grows to your right, and Y toward you |
+| Tape | the peg's distance from the center, as a check |
+| Walked | the distance along the path from peg 1 |
+| Way | how you get there from the last peg: `straight`, or curving to your `left` or `right` |
+| Pivot X, Pivot Y | for a curve, where to tie the rope |
+| Inner, Outer | for a curve, the rope's lengths for the path's two edges |
+
+`--order` can pick a design that's set aside as a reversal. It sets the number of rings, and
+preferences have no effect on it.
+
+`stake` exits with 2 for an order that can't be walked, for `--order` with `--rank` or with a
+`--rings` that disagrees, and for a lawn over 1,000 m across. Otherwise it exits with 1 if there's
+no design at the rank, or if the order lacks a required feature.
 
 ## How designs are ranked
 
@@ -82,16 +107,29 @@ Proved, of the commands, once their options are read:
 - The list is written from the ranking and the widths that the options ask for.
 - So is the sheet, from just the ranks that `--from` and `--top` ask for, in order and as far as the
   ranking goes. None of those designs lacks a required feature.
-- It exits with 1 just when the ranking is empty, or ends before `--from`, and then it doesn't begin
-  to save or print. It exits with 0 just when saving or printing has succeeded.
+- The pegs are worked out for the design at `--rank`, or the one with the order in `--order`, in the
+  form and with the widths that were asked for. That design can be walked, has all the required
+  features, and takes a lawn of at most 1,000 m.
+- It exits with 1 just when the ranking is empty, or ends before `--from` or `--rank`, and then it
+  doesn't begin to save or print. With `--order`, that's just when the order lacks a required
+  feature. It exits with 0 just when saving or printing has succeeded.
 
-The proofs are about runs that finish, and they stop where a ranking becomes text or a picture.
-The rest is only tested:
+The proofs are about runs that finish, and they stop where a ranking or a design becomes text or a
+picture. The rest is only tested:
 
 - **Reading the options, and printing or saving.** On generated command lines, what `list` and
   `draw` print is compared with a simple model of the ranking. That includes the list's counts,
   scores, features and lengths, the lawn's size, and the sentence on scale. A save is tried with
-  kills, power cuts and a failing disk.
+  kills, power cuts and a failing disk. The design that `stake` picks is compared with the same
+  model, and each of its refusals is tried, with its reason and exit code.
+- **The pegs.** The tests read the table back, join the pegs as it says, and follow them beside the
+  path in the SVG. At steps of a ring's spacing, the two agree within half a pixel plus 3 mm. The
+  tape and the ropes fit the pegs and the path's true width, no peg is spare, and no two share a
+  spot. All 2,780 designs are tried in both forms at fixed widths, and a sample at generated widths.
+  Rounding to the nearest millimeter is checked on five whole tables.
+- **The amounts.** The square form's are compared with a count in whole numbers, and the round
+  form's with the formulas in NOTES.md. The round form's are worked out in floating point, so one
+  within about a billionth of a whole number could be rounded to either side of it.
 - **The plans.** The tests read the SVG back and measure it. The path is one stroke from the edge to
   the center, takes the rings in order, and keeps clear of itself and of the clearing, at points
   that are a quarter of a ring's spacing apart. The path and the grass are each at least a pixel
