@@ -1,7 +1,12 @@
 # Notes
 
 ## Open questions about the spec
-None.
+- **Should the sentence on the lawn give the size from `--lawn`, even where that's 0.1 m or more
+  larger than the labyrinth?** The ticket "Fit the path to my lawn" asks for my lawn's size there. It
+  doesn't mention rule 9, which forbids that. A path of whole centimeters can leave almost 0.26 m
+  to spare, so the two often clash, though not in any of the ticket's cases. For now rule 9 stands:
+  `list --lawn 16` fits a labyrinth of 15.84 m, and says "needs a lawn 15.9 m across", not 16.0. To
+  always see my lawn's size, rule 9 needs an exception, or that size needs a sentence of its own.
 
 ## Rules that must always hold
 1. The path visits every ring exactly once, and leads from the entrance to the center.
@@ -24,6 +29,7 @@ None.
     form, to within rounding.
 13. I'm never given pegs for a design that can't be walked, lacks a required feature, or isn't the
     one that I picked.
+14. With `--lawn`, the labyrinth fits on my lawn, and wouldn't if its path were a centimeter wider.
 
 ## Other rules
 - The rhythm score is sway, variety and echo, as src/rhythm.stet works them out.
@@ -64,3 +70,8 @@ None.
 - `--order` clashes with a `--rank` or a `--rings` that's typed, even one that has its default value.
 - `stake` accepts a lawn of exactly 1,000 m. A reason to exit with 2 comes before one to exit with 1.
 - If an order lacks several required features, the reason names each of them once.
+- `--lawn` gives just what typing the width that it works out would. So the sentence on the lawn has
+  my lawn's size if less than 0.1 m is spare, and otherwise the smaller size that's needed (rule 9).
+  A pixel, the pegs and `stake`'s limit of 1,000 m go by the labyrinth, and not by my lawn.
+- `--lawn` goes by a size's value, so 15.20 is a whole number of tenths. A lawn whose path would be
+  wider than `--width` can take, which is some 9 million million km, exits with 2 as that width would.
