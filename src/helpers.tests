@@ -1,5 +1,5 @@
 import ./designs { Design }
-import ./lawn { Lawn }
+import ./lawn { Lawn, Span, Width }
 
 // Returns the design that walks its rings in this order.
 pub fn design(order: [Int]) -> Design {
@@ -17,6 +17,17 @@ pub fn any_design(rings: designs.RingCount, pick: u16) -> Design {
 pub fn millimeters_across(rings: Int, site: Lawn) -> i128 {
   (path, gap) = (i128(site.path_width.units), i128(site.gap.units))
   3 * path + 2 * gap + 2 * rings * (gap + path) + 2 * gap + path
+}
+
+// Widens the path by a centimeter at a time, for as long as the labyrinth fits.
+pub fn widest_by_trial(span: Span, rings: Int, gap: Width) -> Lawn? {
+  var widest: Lawn? = none, next = Lawn { path_width: 0.01, gap }
+  while millimeters_across(rings, next) <= 100 * span.units {
+    widest = next
+    next.path_width += 0.01
+  }
+
+  widest
 }
 
 // The size in a sentence on the lawn has to hold the labyrinth, with less than 0.1 m to spare.

@@ -7,6 +7,9 @@ pub type Meters = Decimal(3)
 
 pub type Width = Meters where it > 0, "has to be more than 0"
 
+// How far across the planner's own lawn is, in meters.
+pub type Span = Decimal(1) where it > 0, "has to be more than 0"
+
 // `gap` is the strip of grass between one ring and the next.
 pub data Lawn { path_width: Width, gap: Width }
 
@@ -29,9 +32,49 @@ pub fn Lawn.millimeters_across(self, rings: RingCount) -> i128 {
 }
 
 // The clearing, a gap and a path on each side for each ring, and then a gap and half a path.
-pub spec fn millimeters_taken(site: Lawn, rings: Int) -> Int {
-  (path, gap) = (site.path_width.units, site.gap.units)
+spec fn millimeters_with(path: Int, gap: Int, rings: Int) -> Int {
   (3 * path + 2 * gap) + 2 * rings * (gap + path) + (2 * gap + path)
+}
+
+pub spec fn millimeters_taken(site: Lawn, rings: Int) -> Int {
+  millimeters_with(site.path_width.units, site.gap.units, rings)
+}
+
+// `path` is in millimeters.
+pub spec fn fits(span: Span, rings: Int, path: Int, gap: Width) -> Bool {
+  millimeters_with(path, gap.units, rings) <= 100 * span.units
+}
+
+// The path is whole centimeters, and fits, and wouldn't if it were a centimeter wider.
+pub spec fn is_widest(site: Lawn, span: Span, rings: Int) -> Bool {
+  path = site.path_width.units
+  path % 10 == 0
+    and fits(span, rings, path, site.gap)
+    and not fits(span, rings, path + 10, site.gap)
+}
+
+// Returns the width of the widest path that fits, in whole centimeters. It's below 1 if none does.
+fn centimeters_that_fit(span: Span, rings: RingCount, gap: Width) -> i128 {
+  widest_pitch = 100 * i128(span.units) / (2 * route.whole_radius(rings, 0))
+  (widest_pitch - gap.units) / 10
+}
+
+pub fn has_room(span: Span, rings: RingCount, gap: Width) -> Bool {
+  claim never panics
+  claim result == fits(span, rings, 10, gap)
+
+  centimeters_that_fit(span, rings, gap) >= 1
+}
+
+// Returns the widths that fill a lawn, or none if it has no room or a Width can't hold its path.
+pub fn fitted(span: Span, rings: RingCount, gap: Width) -> Lawn? {
+  claim never panics
+  claim if result is some(site) { site.gap == gap and is_widest(site, span, rings) }
+  claim (result is none)
+    == (not fits(span, rings, 10, gap) or fits(span, rings, 9_223_372_036_854_775_800 + 10, gap))
+
+  millimeters = try Int.of(10 * centimeters_that_fit(span, rings, gap))
+  Lawn { path_width: try Width.of(Meters.units(millimeters)), gap }
 }
 
 // Returns the size of lawn to ask for, in tenths of a meter.
