@@ -4,7 +4,7 @@ import io
 import system
 import ./designs { Design, RingCount }
 import ./features { Feature }
-import ./lawn { Lawn, Width }
+import ./lawn { Lawn, Span, Width }
 import ./listing
 import ./pegs
 import ./ranking { Ranking, Wishes }
@@ -14,22 +14,34 @@ import ./sheet
 
 // Finds the labyrinths that can be laid out on a lawn, and ranks them by their walking rhythm.
 data Options {
-  rings: RingCount?,         // how many rings, from 1 to 11 (7 by default)
-  width: Width = 0.6,        // how wide the path is, in meters
-  gap: Width = 0.3,          // how wide the grass between rings is, in meters
-  required: List<Feature>,   // leave out the designs that lack this feature
+  rings: RingCount?,  // how many rings, from 1 to 11 (7 by default)
+  width: Width?,  // how wide the path is, in meters (0.600 by default)
+  span: Span?,  // how far across your lawn is, to 0.1 m: picks the widest path that fits
+  gap: Width = 0.3,  // how wide the grass between rings is, in meters
+  required: List<Feature>,  // leave out the designs that lack this feature
   preferred: List<Feature>,  // rank the designs that have this feature first
-  out: cli.File?,            // save to this file, and don't print
+  out: cli.File?,  // save to this file, and don't print
   command: Command,
 }
   where rings is none or rings == ring_count(rings, command), "--rings disagrees with --order",
+    span is none or width is none, "--lawn can't be used with --width",
+    span is not some(size) or lawn.has_room(size, ring_count(rings, command), gap),
+    "--lawn is too small for a path of one centimeter",
+    widths(width, span, gap, ring_count(rings, command)) is not none,
+    "--lawn is so large that its path would be wider than any --width",
     command is not :stake(_)
-      or pegs.can_stake(ring_count(rings, command), Lawn { path_width: width, gap }),
+      or (widths(width, span, gap, ring_count(rings, command)) is some(site)
+        and pegs.can_stake(ring_count(rings, command), site)),
     "the lawn would be over 1,000 m wide, which is too large to stake"
 
 fn ring_count(rings: RingCount?, command: Command) -> RingCount {
   if command is :stake(stake) and stake.order is some(order) { return order.rings.size }
   rings else 7
+}
+
+fn widths(width: Width?, span: Span?, gap: Width, rings: RingCount) -> Lawn? {
+  if span is some(size) { return lawn.fitted(size, rings, gap) }
+  Lawn { path_width: width else 0.6, gap }
 }
 
 type Command =
@@ -59,6 +71,7 @@ Stake is cli.Cli {
 Options is cli.Cli {
   rings as "-r --rings N",
   width as "-w --width METERS",
+  span as "--lawn METERS",
   gap as "--gap METERS",
   required as "--require",
   preferred as "--prefer",
@@ -72,7 +85,12 @@ spec fn wishes_in(options: Options) -> Wishes {
   Wishes { required: options.required, preferred: options.preferred }
 }
 
-spec fn site_in(options: Options) -> Lawn { Lawn { path_width: options.width, gap: options.gap } }
+// The gap is the one that's given, and the path is too, unless it's the widest that the lawn holds.
+spec fn are_widths_asked_for(site: Lawn, rings: Int, options: Options) -> Bool {
+  if site.gap != options.gap { return false }
+  if options.span is some(size) { return lawn.is_widest(site, size, rings) }
+  site.path_width == (options.width else 0.6)
+}
 
 spec fn are_ranks_asked_for(chosen: [Design], best_first: [Design], draw: Draw) -> Bool {
   chosen.size == min(draw.top, best_first.size - draw.from + 1)
@@ -84,7 +102,7 @@ claim before listing.text(ranked, site) {
   any cli.read<Options>(_, _, _, _, _) returned options {
     options.command is :list
       and ranked == ranking.rank(rings_in(options), wishes_in(options))
-      and site == site_in(options)
+      and are_widths_asked_for(site, ranked.rings, options)
   }
 }
 
@@ -95,7 +113,7 @@ claim before sheet.draw(rings, chosen, first_rank, site) {
       and are_ranks_asked_for(chosen, ranking.rank(rings, wishes_in(options)).best_first, draw)
       and rings == rings_in(options)
       and first_rank == draw.from
-      and site == site_in(options)
+      and are_widths_asked_for(site, rings, options)
   }
 }
 
@@ -120,7 +138,7 @@ claim before pegs.text(design, form, site) {
     options.command is :stake(stake)
       and is_picked(design, stake, options)
       and form == stake.form
-      and site == site_in(options)
+      and are_widths_asked_for(site, design.ring_count(), options)
   }
 }
 
@@ -184,16 +202,17 @@ fn output(options: Options) -> Text {
       or any pegs.text(_, _, _) returned guide { result == guide }
   }
 
-  site = Lawn { path_width: options.width, gap: options.gap }
+  rings = ring_count(options.rings, options.command)
+  site = widths(options.width, options.span, options.gap, rings) else never
   if options.command is :stake(stake) and stake.order is some(order) {
     return pegs.text(design_with(order, options.required), stake.form, site)
   }
 
   wishes = Wishes { required: options.required, preferred: options.preferred }
-  ranked = ranking.rank(ring_count(options.rings, options.command), wishes)
+  ranked = ranking.rank(rings, wishes)
   if ranked.best_first.is_empty() {
-    rings = ranked.rings.with_noun("ring", "rings")
-    fail NothingToShow { message: "no design with {rings} has all the required features" }
+    count = ranked.rings.with_noun("ring", "rings")
+    fail NothingToShow { message: "no design with {count} has all the required features" }
   }
 
   match options.command {

@@ -449,12 +449,16 @@ test "stakes out the design at a rank, with its true widths" with scenarios {
 }
 
 // A refusal gives its reason, and prints and saves nothing.
-fn expect_no_pegs(arguments: Str, exit_code: Int, reason: Str) {
-  for out in ["", "--out pegs.txt"] {
-    refusal = run_command("stake {arguments} {out}")
+fn expect_refusal(command: Str, exit_code: Int, reason: Str) {
+  for out in ["", "--out saved"] {
+    refusal = run_command("{command} {out}")
     expect refusal.exit_code == exit_code and refusal.stdout == ""
-    expect refusal.stderr.contains(reason) and read_file("pegs.txt") is none
+    expect refusal.stderr.contains(reason) and read_file("saved") is none
   }
+}
+
+fn expect_no_pegs(arguments: Str, exit_code: Int, reason: Str) {
+  expect_refusal("stake {arguments}", exit_code, reason)
 }
 
 test "gives no pegs when there's no design at the rank" with scenarios {
@@ -598,5 +602,161 @@ test "the limit on the lawn goes by an order's own rings" with scenarios {
     expect run_command("stake --order '1 2 3' --width 20 --gap 80").exit_code == 0
     expect_no_pegs("--order '1 2 3' --width 20 --gap 80.001 --require deep-entry", 2, "1,000 m")
     expect_no_pegs("--order '1 2 3 4 5 6 7 8 9' --width 20 --gap 30", 2, "1,000 m")
+  })
+}
+
+test "lists with the widest path that fits on a lawn" with scenarios {
+  stdout = """
+    42 designs found, 16 reversed duplicates set aside, 26 left.
+    A path 0.53 m wide, with 0.3 m of grass between rings, needs a lawn 15.0 m across.
+
+    Rank  Ring order     Rhythm    Round   Square  Features
+       1  3 2 1 4 7 6 5     100  178.1 m  234.1 m  deep-entry far-finish gentle symmetric
+       2  1 6 3 4 5 2 7      88  174.4 m  234.1 m  symmetric
+       3  1 2 7 4 5 6 3      78  173.6 m  234.1 m  early-center far-finish
+       4  3 6 5 4 7 2 1      77  172.3 m  234.1 m  late-edge deep-entry far-finish
+       5  5 4 3 6 7 2 1      77  173.7 m  234.1 m  late-edge deep-entry far-finish
+       6  7 6 3 4 5 2 1      76  176.9 m  234.1 m  early-center late-edge deep-entry far-finish symmetric
+       7  5 6 7 2 3 4 1      75  177.5 m  234.1 m  early-center late-edge deep-entry far-finish
+       8  1 4 3 2 7 6 5      74  178.7 m  234.1 m  far-finish
+       9  5 6 7 4 1 2 3      71  176.6 m  234.1 m  early-center late-edge deep-entry far-finish symmetric
+      10  7 4 5 6 3 2 1      71  177.2 m  234.1 m  early-center late-edge deep-entry far-finish
+      11  7 2 3 4 5 6 1      68  177.4 m  234.1 m  early-center late-edge deep-entry far-finish symmetric
+      12  7 2 5 4 3 6 1      61  168.3 m  234.1 m  early-center late-edge deep-entry far-finish symmetric
+      13  3 4 7 6 5 2 1      60  177.4 m  234.1 m  early-center late-edge deep-entry far-finish
+      14  7 2 3 6 5 4 1      59  172.5 m  234.1 m  early-center late-edge deep-entry far-finish
+      15  1 2 7 6 3 4 5      56  176.0 m  234.1 m  early-center far-finish
+      16  1 4 5 6 3 2 7      55  176.2 m  234.1 m
+      17  1 2 5 6 7 4 3      54  177.1 m  234.1 m  far-finish
+      18  3 4 5 6 7 2 1      54  178.7 m  234.1 m  late-edge deep-entry far-finish
+      19  5 6 7 4 3 2 1      54  179.1 m  234.1 m  early-center late-edge deep-entry far-finish
+      20  1 2 3 6 5 4 7      53  179.2 m  234.1 m  gentle
+      21  1 2 5 4 3 6 7      53  179.7 m  234.1 m  gentle symmetric
+      22  1 6 5 4 3 2 7      53  179.6 m  234.1 m  symmetric
+      23  1 2 3 4 7 6 5      52  179.0 m  234.1 m  far-finish gentle
+      24  1 2 7 6 5 4 3      52  179.6 m  234.1 m  early-center far-finish
+      25  7 6 5 4 3 2 1      49  180.4 m  234.1 m  early-center late-edge deep-entry far-finish symmetric
+      26  1 2 3 4 5 6 7      30  181.4 m  234.1 m  gentle symmetric
+
+    """
+  with_tool(() => {
+    expect run_command("list --lawn 15") == CommandResult { stdout }
+  })
+}
+
+test "a path that fits the lawn exactly counts" with scenarios {
+  stdout = """
+    8 designs found, 3 without a required feature, 1 reversed duplicate set aside, 4 left.
+    A path 0.7 m wide, with 0.3 m of grass between rings, needs a lawn 14.0 m across.
+
+    Rank  Ring order  Rhythm    Round   Square  Features
+       1  5 2 3 4 1       70  118.7 m  162.0 m  early-center late-edge deep-entry far-finish symmetric
+       2  3 4 5 2 1       66  120.9 m  162.0 m  late-edge deep-entry far-finish
+       3  1 2 5 4 3       62  122.4 m  162.0 m  far-finish gentle
+       4  5 4 3 2 1       58  124.0 m  162.0 m  early-center late-edge deep-entry far-finish symmetric
+
+    """
+  with_tool(() => {
+    expect run_command("list --rings 5 --lawn 14 --require far-finish") == CommandResult { stdout }
+  })
+}
+
+test "the path that's fitted is whole centimeters, though the gap isn't" with scenarios {
+  stdout = """
+    2 designs found, 0 reversed duplicates set aside, 2 left.
+    A path 0.87 m wide, with 0.122 m of grass between rings, needs a lawn 10.0 m across.
+
+    Rank  Ring order  Rhythm   Round  Square  Features
+       1  3 2 1           80  55.2 m  73.4 m  early-center late-edge deep-entry far-finish gentle symmetric
+       2  1 2 3           30  56.6 m  73.4 m  gentle symmetric
+
+    """
+  with_tool(() => {
+    expect run_command("list --rings 3 --lawn 10 --gap 0.122") == CommandResult { stdout }
+  })
+}
+
+test "fits the path to a lawn by an order's own rings" with scenarios {
+  stdout = """
+    Ring order 3 2 1 4, in round form.
+    A path 0.71 m wide, with 0.3 m of grass between rings, needs a lawn 12.2 m across.
+    The clearing is 2.73 m across. It all takes 67 sq m of surface and 179 m of edging.
+
+    Peg       X      Y   Tape  Walked  Way       Pivot X  Pivot Y  Inner  Outer
+      1   0.000  6.060  6.060   0.000  start
+      2   0.000  4.285  4.285   1.775  straight
+      3   1.010  2.857  3.030   3.640  right       1.515    4.285  1.160  1.870
+      4  -2.164  2.121  3.030  19.238  left        0.000    0.000  2.675  3.385
+      5  -2.886  2.827  4.040  20.824  right      -2.525    2.474  0.150  0.860
+      6   1.347  3.809  4.040  41.621  right       0.000    0.000  3.685  4.395
+      7   1.683  4.761  5.050  43.207  left        1.515    4.285  0.150  0.860
+      8  -3.607  3.534  5.050  69.204  left        0.000    0.000  4.695  5.405
+      9  -1.443  1.414  2.020  73.963  left       -2.525    2.474  1.160  1.870
+     10   0.673  1.904  2.020  84.361  right       0.000    0.000  1.665  2.375
+     11   0.000  1.428  1.428  85.326  right       0.505    1.428  0.150  0.860
+     12   0.000  0.000  0.000  86.755  straight
+
+    """
+  with_tool(() => {
+    expect run_command("stake --order '3 2 1 4' --lawn 12.2") == CommandResult { stdout }
+  })
+}
+
+test "fits a path of one centimeter" with scenarios {
+  stdout = """
+    1 design found, 0 reversed duplicates set aside, 1 left.
+    A path 0.01 m wide, with 0.3 m of grass between rings, needs a lawn 1.9 m across.
+
+    Rank  Ring order  Rhythm  Round  Square  Features
+       1  1               30  4.4 m   5.6 m  early-center late-edge gentle symmetric
+
+    """
+  with_tool(() => {
+    expect run_command("list --rings 1 --lawn 1.9") == CommandResult { stdout }
+  })
+}
+
+test "draws with the widest path that fits on a lawn" with scenarios {
+  with_tool(() => {
+    expect note_drawn("--rings 2 --lawn 7.5")
+      == "A path 0.63 m wide, with 0.3 m of grass between rings, needs a lawn 7.5 m across."
+    drawn = run_command("draw --rings 2 --lawn 7.5")
+    expect drawn == run_command("draw --rings 2 --width 0.63")
+    expect drawn.stdout.contains(`<path class="walk" stroke-width="44.03"`)
+    expect drawn.stdout.contains(">30.0 m to the center, in round form<")
+    expect drawn.stdout.contains(">39.1 m to the center, in square form<")
+  })
+}
+
+// The labyrinth takes 15.84 m, and the lawn that's told is never 0.1 m larger (NOTES.md, rule 9).
+test "tells the lawn that's needed, where the one that's given has 0.1 m to spare" with scenarios {
+  command = each("list", "draw", "stake")
+  with_tool(() => {
+    expect run_command("{command} --lawn 16").stdout.contains(
+      "A path 0.58 m wide, with 0.3 m of grass between rings, needs a lawn 15.9 m across."
+    )
+  })
+}
+
+test "refuses a lawn that's no size, holds no path, or comes with a width" with scenarios {
+  command = each("list", "draw", "stake")
+  with_tool(() => {
+    for (arguments, reason) in [
+      ("--lawn 16.2 --width 0.6", "--width"),
+      ("-w 0.5 --lawn 16.2", "--width"),
+      ("--lawn 0", "more than 0"),
+      ("--lawn -15", "more than 0"),
+      ("--lawn 15.25", "--lawn has to be a number"),
+      ("--lawn 15.0001", "--lawn has to be a number"),
+      ("--lawn nan", "--lawn has to be a number"),
+      ("--lawn wide", "--lawn has to be a number"),
+      ("--rings 1 --lawn 1.8", "small"),
+      ("--rings 1 --lawn 1.8 --gap 0.291", "small"),
+      ("--rings 2 --lawn 0.1 --require deep-entry", "small"),
+      ("--lawn 15 --gap 9223372036854775.807", "small"),
+      ("--lawn 922337203685477580.7", "large"),
+    ] {
+      expect_refusal("{command} {arguments}", 2, reason)
+    }
   })
 }
