@@ -760,3 +760,50 @@ test "refuses a lawn that's no size, holds no path, or comes with a width" with 
     }
   })
 }
+
+// The output, the exit code and the reason for any failure are all as if the width had been typed.
+fn expect_as_if_typed(command: Str, rings: Int, span: Span, gap: Width) {
+  with_lawn = "{command} --gap {gap} --lawn {span}"
+  site = helpers.widest_by_trial(span, rings, gap) else return expect_refusal(with_lawn, 2, "small")
+  outcome = run_command(with_lawn)
+  expect outcome == run_command("{command} --gap {gap} --width {site.path_width}")
+  if outcome.exit_code == 0 { helpers.expect_lawn_fits(outcome.stdout, rings, site) }
+}
+
+// These keep the search by trial short. lawn.tests has the largest lawn.
+type Tenths = Int where 1 <= it <= 1000
+type Millimeters = Int where 1 <= it <= 2000
+
+test "a lawn gives what typing its widest path does" (
+  rings: RingCount,
+  tenths: Tenths,
+  millimeters: Millimeters,
+  required: Feature,
+  preferred: Feature,
+  rank: Small,
+  form: Form,
+) with scenarios {
+  set_time_limit(120s)
+  (span, gap) = (Span.units(tenths), Width.units(millimeters))
+  wishes = "--require {word_for(required)} --prefer {word_for(preferred)}"
+  with_tool(() => {
+    for command in [
+      "list --rings {rings}",
+      "draw --rings {rings} --from {rank} --top 1",
+      "stake --rings {rings} --rank {rank} --form {form.name}",
+      "stake --order '{helpers.any_design(rings, u16(rank))}' --form {form.name}",
+    ] {
+      expect_as_if_typed("{command} {wishes}", rings, span, gap)
+    }
+  })
+}
+
+// With eleven rings, the first lawn's labyrinth takes 999.96 m, and the second's 1,000.22 m.
+test "the limit on staking goes by the labyrinth that's fitted" with scenarios {
+  order = "--order '1 2 3 4 5 6 7 8 9 10 11'"
+  with_tool(() => {
+    expect run_command("stake {order} --lawn 1000.2").stdout.contains("a lawn 1000.0 m across")
+    expect_no_pegs("{order} --lawn 1000.3", 2, "over 1,000 m")
+    for command in ["list", "draw", "stake"] { expect_as_if_typed(command, 7, 1000.1, 0.3) }
+  })
+}

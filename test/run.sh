@@ -21,3 +21,10 @@ status=0
 "$PROGRAM" stake --rings 11 --width 38.461 --gap 0.001 --out refused.txt 2> reason.txt || status=$?
 test "$status" -eq 2
 test ! -e refused.txt
+
+# This is the largest lawn whose path --width could give.
+lawn="--rings 11 --lawn 239807672958224178.8"
+for command in list "draw --top 1828"; do
+  "$PROGRAM" $command $lawn > fitted.txt
+  "$PROGRAM" $command --rings 11 --width 9223372036854775.8 | cmp - fitted.txt
+done
