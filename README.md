@@ -12,11 +12,13 @@ Build it with `stet release -o out/labyrinths`. Then:
     out/labyrinths draw --rings 7 --width 0.9 --out plan.svg
     out/labyrinths draw --rings 11 --require symmetric --prefer early-center --top 2 --out plan.svg
     out/labyrinths stake --order "3 2 1 4" --form square
+    out/labyrinths list --lawn 15
 
 | Option | Meaning | Default |
 |-|-|-|
 | `-r`, `--rings N` | how many rings, from 1 to 11 | 7 |
 | `-w`, `--width METERS` | the width of the path | 0.6 |
+| `--lawn METERS` | how far across your lawn is, to 0.1 m, in place of `--width` | |
 | `--gap METERS` | the width of the grass between rings | 0.3 |
 | `--require FEATURE` | leave out the designs that lack it (can be repeated) | |
 | `--prefer FEATURE` | rank the designs that have it first (can be repeated) | |
@@ -33,6 +35,21 @@ on the sheet that it isn't to scale.
 
 It exits with 1 if there's no design to show, 2 for a wrong option, and 3 if it can't write. If its
 reader stops early, as `head` does, it ends quietly with 141.
+
+## Fitting it to your lawn
+
+With `--lawn`, the path is the widest that fits, in whole centimeters, for the gap and the number of
+rings. An exact fit counts. All three commands then give just what they would for that `--width`.
+So `list --lawn 15` says:
+
+    A path 0.53 m wide, with 0.3 m of grass between rings, needs a lawn 15.0 m across.
+
+That size is still the one that's needed. It's your lawn's, unless the labyrinth leaves 0.1 m or more
+to spare: with `--lawn 16` it's 15.9 m. NOTES.md has an open question about this.
+
+It exits with 2 for `--lawn` with `--width`, for a size that isn't a whole number of tenths above 0,
+and for a lawn that's too small for a path of one centimeter, or so large that `--width` couldn't
+give its path.
 
 ## Staking one out
 
@@ -52,8 +69,8 @@ of pegs on the path's middle line, in walking order. Its figures are in meters, 
 preferences have no effect on it.
 
 `stake` exits with 2 for an order that can't be walked, for `--order` with `--rank` or with a
-`--rings` that disagrees, and for a lawn over 1,000 m across. Otherwise it exits with 1 if there's
-no design at the rank, or if the order lacks a required feature.
+`--rings` that disagrees, and for a labyrinth over 1,000 m across. Otherwise it exits with 1 if
+there's no design at the rank, or if the order lacks a required feature.
 
 ## How designs are ranked
 
@@ -101,6 +118,8 @@ Proved, of the sizes, for any widths:
   larger. Writing it in the sentence is only tested.
 - The path or the grass is picked to be drawn wider just when it's thinner than a pixel. Drawing it
   so, and naming it on the sheet, are only tested.
+- A path is fitted to any lawn that has room for one of a centimeter, unless it would be wider than
+  `--width` can take.
 
 Proved, of the commands, once their options are read:
 
@@ -110,6 +129,8 @@ Proved, of the commands, once their options are read:
 - The pegs are worked out for the design at `--rank`, or the one with the order in `--order`, in the
   form and with the widths that were asked for. That design can be walked, has all the required
   features, and takes a lawn of at most 1,000 m.
+- With `--lawn`, in all three commands, the gap is the one that was asked for and the path is whole
+  centimeters. The labyrinth fits on the lawn, and wouldn't if its path were a centimeter wider.
 - It exits with 1 just when the ranking is empty, or ends before `--from` or `--rank`, and then it
   doesn't begin to save or print. With `--order`, that's just when the order lacks a required
   feature. It exits with 0 just when saving or printing has succeeded.
@@ -122,6 +143,8 @@ picture. The rest is only tested:
   scores, features and lengths, the lawn's size, and the sentence on scale. A save is tried with
   kills, power cuts and a failing disk. The design that `stake` picks is compared with the same
   model, and each of its refusals is tried, with its reason and exit code.
+- **`--lawn`.** On generated lawns of up to 100 m, each command's output, reason and exit code are
+  those for typing the width that's found by trying each centimeter. Each of its refusals is tried.
 - **The pegs.** The tests read the table back, join the pegs as it says, and follow them beside the
   path in the SVG. At steps of a ring's spacing, the two agree within half a pixel plus 3 mm. The
   tape and the ropes fit the pegs and the path's true width, no peg is spare, and no two share a

@@ -14,13 +14,13 @@ import ./sheet
 
 // Finds the labyrinths that can be laid out on a lawn, and ranks them by their walking rhythm.
 data Options {
-  rings: RingCount?,  // how many rings, from 1 to 11 (7 by default)
-  width: Width?,  // how wide the path is, in meters (0.600 by default)
-  span: Span?,  // how far across your lawn is, to 0.1 m: picks the widest path that fits
-  gap: Width = 0.3,  // how wide the grass between rings is, in meters
-  required: List<Feature>,  // leave out the designs that lack this feature
+  rings: RingCount?,         // how many rings, from 1 to 11 (7 by default)
+  width: Width?,             // how wide the path is, in meters (0.600 by default)
+  span: Span?,               // use the widest path that fits a lawn this far across, to 0.1 m
+  gap: Width = 0.3,          // how wide the grass between rings is, in meters
+  required: List<Feature>,   // leave out the designs that lack this feature
   preferred: List<Feature>,  // rank the designs that have this feature first
-  out: cli.File?,  // save to this file, and don't print
+  out: cli.File?,            // save to this file, and don't print
   command: Command,
 }
   where rings is none or rings == ring_count(rings, command), "--rings disagrees with --order",
