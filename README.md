@@ -99,7 +99,7 @@ the required features, only the better one is shown.
 
 ## What's proved, and what's tested
 
-Proved, of the ring orders and their ranking:
+Proved, of the ring orders and their ranking, but not of the path as it's drawn or staked:
 
 - Every design goes from the outside to the center, and visits every ring exactly once.
 - Turns on the same side never cross.
@@ -115,28 +115,32 @@ Proved, of the ring orders and their ranking:
 Proved, of the sizes, for any widths:
 
 - The size of lawn that's worked out is never smaller than the labyrinth, and is less than 0.1 m
-  larger. Writing it in the sentence is only tested.
-- The path or the grass is picked to be drawn wider just when it's thinner than a pixel. Drawing it
-  so, and naming it on the sheet, are only tested.
-- A path is fitted to any lawn that has room for one of a centimeter, unless it would be wider than
-  `--width` can take.
+  larger.
+- The path or the grass is picked to be drawn wider just when it's thinner than a pixel.
+- A path's width can be worked out for any lawn with room for a path of one centimeter, unless it
+  would be more than `--width` can take.
 
-Proved, of the commands, once their options are read:
+Proved, of the commands, once their options are accepted:
 
-- The list is written from the ranking and the widths that the options ask for.
-- So is the sheet, from just the ranks that `--from` and `--top` ask for, in order and as far as the
-  ranking goes. None of those designs lacks a required feature.
-- The pegs are worked out for the design at `--rank`, or the one with the order in `--order`, in the
-  form and with the widths that were asked for. That design can be walked, has all the required
-  features, and takes a lawn of at most 1,000 m.
-- With `--lawn`, in all three commands, the gap is the one that was asked for and the path is whole
-  centimeters. The labyrinth fits on the lawn, and wouldn't if its path were a centimeter wider.
-- It exits with 1 just when the ranking is empty, or ends before `--from` or `--rank`, and then it
-  doesn't begin to save or print. With `--order`, that's just when the order lacks a required
-  feature. It exits with 0 just when saving or printing has succeeded.
+- Each command uses the gap and the path's width that you asked for. With `--lawn`, the path is whole
+  centimeters, and the labyrinth fits on the lawn, and wouldn't if its path were a centimeter wider.
+- `list` uses the ranking for your rings, requirements and preferences.
+- `draw` picks just the ranks that `--from` and `--top` ask for, in order and as far as that ranking
+  goes. None of those designs lacks a required feature.
+- `stake` picks the design at `--rank`, or the one in `--order`, and the form that you asked for.
+  That design can be walked, has all the required features, and is at most 1,000 m across.
+- A command exits with 1 just when there's no design to show, and then it doesn't begin to save or
+  print. There's none if the ranking is empty or ends before `--from` or `--rank`. With `--order`,
+  there's none just when that design lacks a required feature.
+- A command exits with 0 just when saving or printing has succeeded.
 
-The proofs are about runs that finish, and they stop where a ranking or a design becomes text or a
-picture. The rest is only tested:
+In these proofs, a labyrinth's size is the sum of its clearing, paths and grass. That's the round
+form's diameter and the square form's side, so the square form needs a square lawn of that size.
+That the plans and the pegs really keep to that size is only tested.
+
+The proofs are about runs that finish. They cover which designs and sizes are picked, and not the
+sentences, tables and pictures that are made from them, or which options are refused. Those are only
+tested:
 
 - **Reading the options, and printing or saving.** On generated command lines, what `list` and
   `draw` print is compared with a simple model of the ranking. That includes the list's counts,
