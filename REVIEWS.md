@@ -31,3 +31,32 @@
 - Saving through a link, a dangling link, a named pipe and /dev/stdout, to a missing folder, from four
   runs at once, and with nothing to show; and printing to a full or closed output. Nothing was lost.
   Drawing every design of 11 rings takes under 0.2 s.
+
+## 2027-01-07, of e5b4941 (a second look, where the review above didn't)
+
+**No bug found.** The two questions for the owner above still stand, and there are no new ones.
+
+### What was tried, on the built program
+- **Earlier tickets.** Their 16 cases still match. On 2,000 random command lines without `--lawn`,
+  the output and exit code are those of a build from before that option (8d93300). They stay the
+  same when the shared options are shuffled and split before and after the command.
+- **The plans as pixels.** Chromium painted the path, entrance, clearing and number disks of every
+  ranked design of 1 to 11 rings, in both forms, for two sets of widths and preferences. In all 5,820
+  plans, a flood fill finds one connected path and no enclosed grass, so there's no short cut. In the
+  browser's own fonts, no caption or description overlaps another, or a plan. The tallest sheet, of
+  950 designs, shows its last row.
+- **The amounts, without their formulas.** For all 2,780 designs at three pairs of widths, the square
+  form's surface and edging are the exact area and outline of the shape that its pegs give, rounded up.
+- **The round form's amounts near a whole number,** which README.md names as a gap. For one ring, of
+  all widths and gaps under 5 m, 111 amounts are within a millionth of one. Each is rounded as
+  50-digit arithmetic says. None is as close as the billionth that README.md warns of.
+- **Small labyrinths.** With a path and grass of 1 mm, and at two other pairs of widths, no design has
+  two pegs on one spot, or a minus zero. The round form's figures agree, to within rounding, with the
+  same labyrinth scaled up toward 1,000 m, and each `left` or `right` carries on without a kink.
+- **Slips in typing,** such as an unquoted `--order`, two features after one `--require`, another
+  command's option, a missing value and the largest ranks and widths. None gives a wrong design or a
+  panic. An order pasted with no-break spaces is refused, with exit 2.
+- **Saving.** In 180 runs that were sent an interrupt, a termination or a kill at a random time, the
+  file was the old plan or the whole new one, with no stray file. A limit on file size exits with 3
+  and keeps the old plan. A file's permissions are kept, and a second hard link keeps the old plan.
+  Names that are 255 bytes long or aren't UTF-8 work. A folder or a loop of links exits with 3.
