@@ -807,3 +807,137 @@ test "the limit on staking goes by the labyrinth that's fitted" with scenarios {
     for command in ["list", "draw", "stake"] { expect_as_if_typed(command, 7, 1000.1, 0.3) }
   })
 }
+
+// Nine of these pegs would be off a round lawn of that size.
+test "says that the square form needs a square lawn" with scenarios {
+  stdout = """
+    Ring order 3 2 1 4 7 6 5, in square form.
+    A path 0.53 m wide, with 0.3 m of grass between rings, needs a square lawn 15.0 m on each side.
+    The clearing is 2.19 m across. It all takes 129 sq m of surface and 475 m of edging.
+
+    Peg       X       Y   Tape   Walked  Way       Pivot X  Pivot Y  Inner  Outer
+      1  -0.830   7.470  7.516    0.000  start
+      2  -0.830   4.980  5.049    2.490  straight
+      3  -4.980   4.980  7.043    6.640  straight
+      4  -4.980  -4.980  7.043   16.600  straight
+      5   4.980  -4.980  7.043   26.560  straight
+      6   4.980   4.980  7.043   36.520  straight
+      7   0.830   4.980  5.049   40.670  straight
+      8   0.830   5.810  5.869   41.500  straight
+      9   5.810   5.810  8.217   46.480  straight
+     10   5.810  -5.810  8.217   58.100  straight
+     11  -5.810  -5.810  8.217   69.720  straight
+     12  -5.810   5.810  8.217   81.340  straight
+     13  -1.660   5.810  6.042   85.490  straight
+     14  -1.660   6.640  6.844   86.320  straight
+     15  -6.640   6.640  9.390   91.300  straight
+     16  -6.640  -6.640  9.390  104.580  straight
+     17   6.640  -6.640  9.390  117.860  straight
+     18   6.640   6.640  9.390  131.140  straight
+     19   0.000   6.640  6.640  137.780  straight
+     20   0.000   4.150  4.150  140.270  straight
+     21   4.150   4.150  5.869  144.420  straight
+     22   4.150  -4.150  5.869  152.720  straight
+     23  -4.150  -4.150  5.869  161.020  straight
+     24  -4.150   4.150  5.869  169.320  straight
+     25  -0.830   4.150  4.232  172.640  straight
+     26  -0.830   1.660  1.856  175.130  straight
+     27  -1.660   1.660  2.348  175.960  straight
+     28  -1.660  -1.660  2.348  179.280  straight
+     29   1.660  -1.660  2.348  182.600  straight
+     30   1.660   1.660  2.348  185.920  straight
+     31   0.830   1.660  1.856  186.750  straight
+     32   0.830   2.490  2.625  187.580  straight
+     33   2.490   2.490  3.521  189.240  straight
+     34   2.490  -2.490  3.521  194.220  straight
+     35  -2.490  -2.490  3.521  199.200  straight
+     36  -2.490   2.490  3.521  204.180  straight
+     37  -1.660   2.490  2.993  205.010  straight
+     38  -1.660   3.320  3.712  205.840  straight
+     39  -3.320   3.320  4.695  207.500  straight
+     40  -3.320  -3.320  4.695  214.140  straight
+     41   3.320  -3.320  4.695  220.780  straight
+     42   3.320   3.320  4.695  227.420  straight
+     43   0.000   3.320  3.320  230.740  straight
+     44   0.000   0.000  0.000  234.060  straight
+
+    """
+  with_tool(() => {
+    expect run_command("stake --lawn 15 --form square") == CommandResult { stdout }
+  })
+}
+
+test "a square form that takes 7.21 m needs a lawn of 7.3 m on each side" with scenarios {
+  stdout = """
+    Ring order 3 2 1, in square form.
+    A path 0.6 m wide, with 0.121 m of grass between rings, needs a square lawn 7.3 m on each side.
+    The clearing is 2.042 m across. It all takes 36 sq m of surface and 113 m of edging.
+
+    Peg       X       Y   Tape  Walked  Way       Pivot X  Pivot Y  Inner  Outer
+      1  -0.721   3.605  3.676   0.000  start
+      2  -0.721   1.442  1.612   2.163  straight
+      3  -1.442   1.442  2.039   2.884  straight
+      4  -1.442  -1.442  2.039   5.768  straight
+      5   1.442  -1.442  2.039   8.652  straight
+      6   1.442   1.442  2.039  11.536  straight
+      7   0.721   1.442  1.612  12.257  straight
+      8   0.721   2.163  2.280  12.978  straight
+      9   2.163   2.163  3.059  14.420  straight
+     10   2.163  -2.163  3.059  18.746  straight
+     11  -2.163  -2.163  3.059  23.072  straight
+     12  -2.163   2.163  3.059  27.398  straight
+     13  -1.442   2.163  2.600  28.119  straight
+     14  -1.442   2.884  3.224  28.840  straight
+     15  -2.884   2.884  4.079  30.282  straight
+     16  -2.884  -2.884  4.079  36.050  straight
+     17   2.884  -2.884  4.079  41.818  straight
+     18   2.884   2.884  4.079  47.586  straight
+     19   0.000   2.884  2.884  50.470  straight
+     20   0.000   0.000  0.000  53.354  straight
+
+    """
+  with_tool(() => {
+    expect run_command("stake --order '3 2 1' --form square --gap 0.121")
+      == CommandResult { stdout }
+  })
+}
+
+test "the list says which form needs a square lawn" with scenarios {
+  stdout = """
+    42 designs found, 16 reversed duplicates set aside, 26 left.
+    A path 0.58 m wide, with 0.3 m of grass between rings, needs a lawn 15.9 m across.
+    The square form needs a square lawn of that size.
+
+    Rank  Ring order     Rhythm    Round   Square  Features
+       1  3 2 1 4 7 6 5     100  188.8 m  248.2 m  deep-entry far-finish gentle symmetric
+       2  1 6 3 4 5 2 7      88  184.9 m  248.2 m  symmetric
+       3  1 2 7 4 5 6 3      78  184.1 m  248.2 m  early-center far-finish
+       4  3 6 5 4 7 2 1      77  182.7 m  248.2 m  late-edge deep-entry far-finish
+       5  5 4 3 6 7 2 1      77  184.2 m  248.2 m  late-edge deep-entry far-finish
+       6  7 6 3 4 5 2 1      76  187.6 m  248.2 m  early-center late-edge deep-entry far-finish symmetric
+       7  5 6 7 2 3 4 1      75  188.2 m  248.2 m  early-center late-edge deep-entry far-finish
+       8  1 4 3 2 7 6 5      74  189.4 m  248.2 m  far-finish
+       9  5 6 7 4 1 2 3      71  187.2 m  248.2 m  early-center late-edge deep-entry far-finish symmetric
+      10  7 4 5 6 3 2 1      71  187.9 m  248.2 m  early-center late-edge deep-entry far-finish
+      11  7 2 3 4 5 6 1      68  188.1 m  248.2 m  early-center late-edge deep-entry far-finish symmetric
+      12  7 2 5 4 3 6 1      61  178.5 m  248.2 m  early-center late-edge deep-entry far-finish symmetric
+      13  3 4 7 6 5 2 1      60  188.1 m  248.2 m  early-center late-edge deep-entry far-finish
+      14  7 2 3 6 5 4 1      59  182.9 m  248.2 m  early-center late-edge deep-entry far-finish
+      15  1 2 7 6 3 4 5      56  186.6 m  248.2 m  early-center far-finish
+      16  1 4 5 6 3 2 7      55  186.8 m  248.2 m
+      17  1 2 5 6 7 4 3      54  187.7 m  248.2 m  far-finish
+      18  3 4 5 6 7 2 1      54  189.5 m  248.2 m  late-edge deep-entry far-finish
+      19  5 6 7 4 3 2 1      54  189.9 m  248.2 m  early-center late-edge deep-entry far-finish
+      20  1 2 3 6 5 4 7      53  190.0 m  248.2 m  gentle
+      21  1 2 5 4 3 6 7      53  190.5 m  248.2 m  gentle symmetric
+      22  1 6 5 4 3 2 7      53  190.5 m  248.2 m  symmetric
+      23  1 2 3 4 7 6 5      52  189.8 m  248.2 m  far-finish gentle
+      24  1 2 7 6 5 4 3      52  190.5 m  248.2 m  early-center far-finish
+      25  7 6 5 4 3 2 1      49  191.3 m  248.2 m  early-center late-edge deep-entry far-finish symmetric
+      26  1 2 3 4 5 6 7      30  192.3 m  248.2 m  gentle symmetric
+
+    """
+  with_tool(() => {
+    expect run_command("list --lawn 16") == CommandResult { stdout }
+  })
+}
