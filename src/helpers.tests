@@ -1,5 +1,6 @@
 import ./designs { Design }
 import ./lawn { Lawn, Span, Width }
+import ./route { Form }
 
 // Returns the design that walks its rings in this order.
 pub fn design(order: [Int]) -> Design {
@@ -30,15 +31,29 @@ pub fn widest_by_trial(span: Span, rings: Int, gap: Width) -> Lawn? {
   widest
 }
 
-// The size in a sentence on the lawn has to hold the labyrinth, with less than 0.1 m to spare.
-pub fn expect_lawn_fits(sentence: Str, rings: Int, site: Lawn) {
-  rest = sentence.cut_text("needs a lawn ").1 else panic("the sentence gives the lawn's size")
-  (meters, some(tenths)) = rest.cut_text(" m across.").0.cut('.') else panic("it has a point")
-  expect tenths.size == 1
+// `millimeters` is a round lawn's diameter, or a square one's side.
+pub data LawnTold { shape: Form, millimeters: i128 }
 
-  told = 1000 * i128.parse(meters) + 100 * i128.parse(tenths)
+// Reads the sentence on the lawn as a planner would: the lawn is round, unless it says otherwise.
+pub fn lawn_told(text: Str) -> LawnTold {
+  for (shape, before, after) in [
+    (Form.round, "needs a lawn ", " m across."),
+    (Form.square, "needs a square lawn ", " m on each side."),
+  ] {
+    rest = text.cut_text(before).1 else continue
+    (meters, some(tenths)) = rest.cut_text(after).0.cut('.') else panic("the size has a point")
+    expect tenths.size == 1
+    return LawnTold { shape, millimeters: 1000 * i128.parse(meters) + 100 * i128.parse(tenths) }
+  }
+
+  panic("a sentence gives the lawn's size")
+}
+
+// The size in a sentence on the lawn has to hold the labyrinth, with less than 0.1 m to spare.
+pub fn expect_lawn_fits(sentence: Str, rings: Int, site: Lawn, shape: Form = :round) {
+  told = lawn_told(sentence)
   needed = millimeters_across(rings, site)
-  expect needed <= told < needed + 100
+  expect told.shape == shape and needed <= told.millimeters < needed + 100
 }
 
 // Returns what a sheet adds to its sentence on the lawn. A pixel is a 520th of the lawn's true

@@ -2,7 +2,9 @@
 // know nothing of the route that both were made from. Distances are in meters.
 import math { tau }
 import ./designs
-import ./helpers
+import ./helpers { LawnTold }
+import ./listing
+import ./ranking
 import ./sheet
 import ./svg
 
@@ -112,14 +114,27 @@ fn expect_path_drawn(pegs: [Peg], design: Design, form: Form, site: Lawn) {
   }
 }
 
+fn expect_on_lawn(pegs: [Peg], told: LawnTold) {
+  to_edge = F64(told.millimeters) / 2000.0
+  for peg in pegs {
+    match told.shape {
+      :round => expect distance(peg.spot, center) < to_edge + rounding.hypot(rounding)
+      :square => expect max(peg.spot.x.abs(), peg.spot.y.abs()) < to_edge + rounding
+    }
+  }
+}
+
 fn expect_true_pegs(design: Design, form: Form, site: Lawn) {
-  pegs = read_pegs(table_of(design, form, site))
+  guide = text(design, form, site)
+  (heading, some(rows)) = guide.cut_text("\n\n") else panic("a table follows the heading")
+  pegs = read_pegs(rows)
+  expect_on_lawn(pegs, helpers.lawn_told(heading))
   expect_true_measures(pegs, site)
   expect_no_spare_peg(pegs)
   expect_path_drawn(pegs, design, form, site)
 }
 
-test "the pegs of every design give the path that's drawn" {
+test "the pegs of every design give the path that's drawn, on the lawn that's told" {
   set_time_limit(120s)
   form = each(Form.all)
   for design in designs.all(each(1..=11)) {
@@ -130,7 +145,7 @@ test "the pegs of every design give the path that's drawn" {
 // With eleven rings, two of these take a lawn of almost 1,000 m.
 type Millimeters = Int where 1 <= it <= 19_230
 
-test "the pegs give the path that's drawn at any widths" (
+test "the pegs give the path that's drawn, on the lawn that's told, at any widths" (
   rings: designs.RingCount,
   pick: u16,
   path: Millimeters,
@@ -139,6 +154,25 @@ test "the pegs give the path that's drawn at any widths" (
   site = Lawn { path_width: Meters.units(path), gap: Meters.units(gap) }
   for form in Form.all {
     expect_true_pegs(helpers.any_design(rings, pick), form, site)
+  }
+}
+
+test "the pegs of each form stand on the lawn that the list gives for it" (
+  rings: designs.RingCount,
+  pick: u16,
+  path: Millimeters,
+  gap: Millimeters,
+) {
+  set_time_limit(120s)
+  site = Lawn { path_width: Meters.units(path), gap: Meters.units(gap) }
+  list = listing.text(ranking.rank(rings, ranking.Wishes { required: [], preferred: [] }), site)
+  for form in Form.all {
+    var told = helpers.lawn_told(list)
+    if list.contains("The {form.name} form needs a square lawn of that size.") {
+      told.shape = :square
+    }
+
+    expect_on_lawn(read_pegs(table_of(helpers.any_design(rings, pick), form, site)), told)
   }
 }
 
