@@ -30,6 +30,8 @@
 13. I'm never given pegs for a design that can't be walked, lacks a required feature, or isn't the
     one that I picked.
 14. With `--lawn`, the labyrinth fits on my lawn, and wouldn't if its path were a centimeter wider.
+15. Every peg stands on a lawn of the size that its table gives, to within rounding: a square one
+    where the table says so, and otherwise a round one.
 
 ## Other rules
 - The rhythm score is sway, variety and echo, as src/rhythm.stet works them out.

@@ -85,11 +85,17 @@ fn Lawn.tenths_needed(self, rings: RingCount) -> i128 {
   @millimeters_across(rings).div_round(100, :ceiling) else never
 }
 
-pub fn Lawn.describe(self, rings: RingCount) -> Text {
+pub fn Lawn.describe(self, rings: RingCount, form: Form) -> Text {
   path = @path_width.text().without_trailing_zeros()
   gap = @gap.text().without_trailing_zeros()
   tenths = @tenths_needed(rings)
-  "A path {path} m wide, with {gap} m of grass between rings, needs a lawn {tenths / 10}.{tenths % 10} m across."
+  size = "{tenths / 10}.{tenths % 10} m"
+  needed = match form {
+    :round => "a lawn {size} across"
+    :square => "a square lawn {size} on each side"
+  }
+
+  "A path {path} m wide, with {gap} m of grass between rings, needs {needed}."
 }
 
 // Returns the diameter of the round clearing, which is also the side of the square one.

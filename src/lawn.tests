@@ -5,11 +5,20 @@ const site = Lawn { path_width: 1.25, gap: 0.25 }
 // With one ring, the square route takes 18 steps of 1.5 m: 1 in, 15 around and 2 to the center.
 expect site.walking_length(designs.all(1)[0], :square) == 27.0
 
-expect site.describe(7)
+expect site.describe(7, :round)
   == "A path 1.25 m wide, with 0.25 m of grass between rings, needs a lawn 27.0 m across."
 
+expect site.describe(7, :square)
+  == "A path 1.25 m wide, with 0.25 m of grass between rings, needs a square lawn 27.0 m on each side."
+
+fn expect_both_lawns_fit(rings: RingCount, widths: Lawn) {
+  for form in Form.all {
+    expect_lawn_fits(widths.describe(rings, form), rings, widths, form)
+  }
+}
+
 test "the lawn holds the labyrinth, whatever the widths" (rings: RingCount, any_site: Lawn) {
-  expect_lawn_fits(any_site.describe(rings), rings, any_site)
+  expect_both_lawns_fit(rings, any_site)
 }
 
 // Each run of gaps meets every way that a size can fall between two tenths. A float can't count the
@@ -19,11 +28,11 @@ test "the lawn holds the labyrinth to the millimeter, up to the widest path" {
   path_width: Width = each(0.001, 0.6, 9_007_199_254_740.993, 9_223_372_036_854_775.807)
   for millimeters in 1..=100 {
     narrow = Lawn { path_width, gap: Meters.units(millimeters) }
-    expect_lawn_fits(narrow.describe(rings), rings, narrow)
+    expect_both_lawns_fit(rings, narrow)
   }
 
   wide = Lawn { path_width, gap: path_width }
-  expect_lawn_fits(wide.describe(rings), rings, wide)
+  expect_both_lawns_fit(rings, wide)
 }
 
 expect fitted(15.0, 7, 0.3) == Lawn { path_width: 0.53, gap: 0.3 }

@@ -19,7 +19,13 @@ pub fn text(ranked: Ranking, site: Lawn) -> Text {
   }
 
   body = unicode.format_table(rows, [:right, :left, :right, :right, :right, :left])
-  "{summary(ranked)}\n{site.describe(ranked.rings)}\n\n{body}"
+  """
+    {summary(ranked)}
+    {site.describe(ranked.rings, :round)}
+    The square form needs a square lawn of that size.
+
+    {body}
+    """
 }
 
 fn summary(ranked: Ranking) -> Text {

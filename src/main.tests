@@ -12,6 +12,7 @@ test "lists the designs, best first" with scenarios {
   expected = """
     3 designs found, 1 reversed duplicate set aside, 2 left.
     A path 0.75 m wide, with 0.25 m of grass between rings, needs a lawn 12.0 m across.
+    The square form needs a square lawn of that size.
 
     Rank  Ring order  Rhythm   Round   Square  Features
        1  1 4 3 2         77  85.0 m  114.0 m  early-center far-finish gentle
@@ -36,6 +37,7 @@ test "rounds the lawn up unless it's whole tenths, and a walk to the nearest" wi
   just_over_nine = """
     2 designs found, 0 reversed duplicates set aside, 2 left.
     A path 0.9 m wide, with 0.001 m of grass between rings, needs a lawn 9.1 m across.
+    The square form needs a square lawn of that size.
 
     Rank  Ring order  Rhythm   Round  Square  Features
        1  3 2 1           80  50.2 m  66.7 m  early-center late-edge deep-entry far-finish gentle symmetric
@@ -45,6 +47,7 @@ test "rounds the lawn up unless it's whole tenths, and a walk to the nearest" wi
   exactly_twelve = """
     2 designs found, 0 reversed duplicates set aside, 2 left.
     A path 0.8 m wide, with 0.4 m of grass between rings, needs a lawn 12.0 m across.
+    The square form needs a square lawn of that size.
 
     Rank  Ring order  Rhythm   Round  Square  Features
        1  3 2 1           80  66.8 m  88.8 m  early-center late-edge deep-entry far-finish gentle symmetric
@@ -54,6 +57,7 @@ test "rounds the lawn up unless it's whole tenths, and a walk to the nearest" wi
   smallest = """
     1 design found, 0 reversed duplicates set aside, 1 left.
     A path 0.001 m wide, with 0.001 m of grass between rings, needs a lawn 0.1 m across.
+    The square form needs a square lawn of that size.
 
     Rank  Ring order  Rhythm  Round  Square  Features
        1  1               30  0.0 m   0.0 m  early-center late-edge gentle symmetric
@@ -105,7 +109,7 @@ test "filters by what's required, and then ranks by what's preferred" with scena
       .map(line => "{line}")
     expect lines[0]
       == "8 designs found, 3 without a required feature, 1 reversed duplicate set aside, 4 left."
-    expect lines[4].contains("3 2 1 4 5")
+    expect lines[5].contains("3 2 1 4 5")
   })
 }
 
@@ -237,10 +241,11 @@ fn expect_list(request: Request) {
   lacking: List<Int> = if allowed < possible { [possible - allowed] } else { [] }
   expect lines[0].words().filter_map(word => word.replace(",", "").to_int())
     == [possible] + lacking + [allowed - best_first.size, best_first.size]
-  expect lines[1] == request.site.describe(request.rings)
+  expect lines[1] == request.site.describe(request.rings, :round)
   helpers.expect_lawn_fits(lines[1], request.rings, request.site)
+  expect lines[2] == "The square form needs a square lawn of that size." and lines[3] == ""
 
-  expect lines.size == 4 + best_first.size
+  expect lines.size == 5 + best_first.size
   for index, design in best_first {
     var cells: List<Text> = ["{index + 1}"]
     cells.append(design.stops[1..=request.rings].map(ring => "{ring}"))
@@ -250,7 +255,7 @@ fn expect_list(request: Request) {
       if features.has(design, feature) { cells.push(word_for(feature)) }
     }
 
-    expect lines[4 + index].words().list().join(" ") == cells.join(" ")
+    expect lines[5 + index].words().list().join(" ") == cells.join(" ")
   }
 }
 
@@ -268,7 +273,8 @@ fn expect_sheet(request: Request, from: Int, top: Int) {
 
   note = page.only("text.note").text
   expect note
-    == request.site.describe(request.rings) + helpers.scale_warning(request.rings, request.site)
+    == request.site.describe(request.rings, :round)
+      + helpers.scale_warning(request.rings, request.site)
   helpers.expect_lawn_fits(note, request.rings, request.site)
 
   rows = page.all("g")
@@ -393,7 +399,7 @@ test "stakes out the best round design of seven rings by default" with scenarios
 test "stakes out the square form" with scenarios {
   stdout = """
     Ring order 1 2, in square form.
-    A path 0.5 m wide, with 0.3 m of grass between rings, needs a lawn 6.4 m across.
+    A path 0.5 m wide, with 0.3 m of grass between rings, needs a square lawn 6.4 m on each side.
     The clearing is 2.1 m across. It all takes 21 sq m of surface and 73 m of edging.
 
     Peg       X       Y   Tape  Walked  Way       Pivot X  Pivot Y  Inner  Outer
@@ -609,6 +615,7 @@ test "lists with the widest path that fits on a lawn" with scenarios {
   stdout = """
     42 designs found, 16 reversed duplicates set aside, 26 left.
     A path 0.53 m wide, with 0.3 m of grass between rings, needs a lawn 15.0 m across.
+    The square form needs a square lawn of that size.
 
     Rank  Ring order     Rhythm    Round   Square  Features
        1  3 2 1 4 7 6 5     100  178.1 m  234.1 m  deep-entry far-finish gentle symmetric
@@ -648,6 +655,7 @@ test "a path that fits the lawn exactly counts" with scenarios {
   stdout = """
     8 designs found, 3 without a required feature, 1 reversed duplicate set aside, 4 left.
     A path 0.7 m wide, with 0.3 m of grass between rings, needs a lawn 14.0 m across.
+    The square form needs a square lawn of that size.
 
     Rank  Ring order  Rhythm    Round   Square  Features
        1  5 2 3 4 1       70  118.7 m  162.0 m  early-center late-edge deep-entry far-finish symmetric
@@ -665,6 +673,7 @@ test "the path that's fitted is whole centimeters, though the gap isn't" with sc
   stdout = """
     2 designs found, 0 reversed duplicates set aside, 2 left.
     A path 0.87 m wide, with 0.122 m of grass between rings, needs a lawn 10.0 m across.
+    The square form needs a square lawn of that size.
 
     Rank  Ring order  Rhythm   Round  Square  Features
        1  3 2 1           80  55.2 m  73.4 m  early-center late-edge deep-entry far-finish gentle symmetric
@@ -706,6 +715,7 @@ test "fits a path of one centimeter" with scenarios {
   stdout = """
     1 design found, 0 reversed duplicates set aside, 1 left.
     A path 0.01 m wide, with 0.3 m of grass between rings, needs a lawn 1.9 m across.
+    The square form needs a square lawn of that size.
 
     Rank  Ring order  Rhythm  Round  Square  Features
        1  1               30  4.4 m   5.6 m  early-center late-edge gentle symmetric
@@ -762,12 +772,12 @@ test "refuses a lawn that's no size, holds no path, or comes with a width" with 
 }
 
 // The output, the exit code and the reason for any failure are all as if the width had been typed.
-fn expect_as_if_typed(command: Str, rings: Int, span: Span, gap: Width) {
+fn expect_as_if_typed(command: Str, rings: Int, span: Span, gap: Width, shape: Form = :round) {
   with_lawn = "{command} --gap {gap} --lawn {span}"
   site = helpers.widest_by_trial(span, rings, gap) else return expect_refusal(with_lawn, 2, "small")
   outcome = run_command(with_lawn)
   expect outcome == run_command("{command} --gap {gap} --width {site.path_width}")
-  if outcome.exit_code == 0 { helpers.expect_lawn_fits(outcome.stdout, rings, site) }
+  if outcome.exit_code == 0 { helpers.expect_lawn_fits(outcome.stdout, rings, site, shape) }
 }
 
 // These keep the search by trial short. lawn.tests has the largest lawn.
@@ -787,13 +797,13 @@ test "a lawn gives what typing its widest path does" (
   (span, gap) = (Span.units(tenths), Width.units(millimeters))
   wishes = "--require {word_for(required)} --prefer {word_for(preferred)}"
   with_tool(() => {
-    for command in [
-      "list --rings {rings}",
-      "draw --rings {rings} --from {rank} --top 1",
-      "stake --rings {rings} --rank {rank} --form {form.name}",
-      "stake --order '{helpers.any_design(rings, u16(rank))}' --form {form.name}",
+    for (command, shape) in [
+      ("list --rings {rings}", Form.round),
+      ("draw --rings {rings} --from {rank} --top 1", Form.round),
+      ("stake --rings {rings} --rank {rank} --form {form.name}", form),
+      ("stake --order '{helpers.any_design(rings, u16(rank))}' --form {form.name}", form),
     ] {
-      expect_as_if_typed("{command} {wishes}", rings, span, gap)
+      expect_as_if_typed("{command} {wishes}", rings, span, gap, shape)
     }
   })
 }

@@ -20,7 +20,7 @@ pub fn text(design: Design, form: Form, site: Lawn) -> Text {
   amounts = site.amounts(design, form)
   """
     Ring order {design}, in {form.name} form.
-    {site.describe(design.ring_count())}
+    {site.describe(design.ring_count(), form)}
     The clearing is {clearing} m across. It all takes {amounts.surface} sq m of surface and {amounts.edging} m of edging.
 
     {table_of(design, form, site)}

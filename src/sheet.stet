@@ -44,7 +44,8 @@ pub fn draw(rings: RingCount, chosen: [Design], first_rank: Int, site: Lawn) -> 
 }
 
 fn lawn_note(rings: RingCount, site: Lawn) -> Text {
-  sizes = site.describe(rings)
+  // The round form's words serve for both plans, since each is drawn on a lawn of its own shape.
+  sizes = site.describe(rings, :round)
   strip = figure.widened_strip(rings, site) else return sizes
   "{sizes} Not to scale: the {strip.name} is drawn wider so that it shows."
 }

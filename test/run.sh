@@ -13,7 +13,10 @@ test "$(tail -c 7 all.svg)" = "</svg>"
 # These widths take a lawn of 999.986 m, and a millimeter more is refused.
 for form in round square; do
   "$PROGRAM" stake --rings 11 --rank "$listed" --form "$form" --width 38.46 --gap 0.001 > pegs.txt
-  grep -q "needs a lawn 1000.0 m across" pegs.txt
+  case "$form" in
+    round) grep -q "needs a lawn 1000.0 m across" pegs.txt ;;
+    square) grep -q "needs a square lawn 1000.0 m on each side" pegs.txt ;;
+  esac
   tail -n 1 pegs.txt | grep -Eq '^ *[0-9]+( +0\.000){3} +[0-9.]+  straight$'
 done
 
