@@ -18,7 +18,7 @@ Build it with `stet release -o out/labyrinths`. Then:
 |-|-|-|
 | `-r`, `--rings N` | how many rings, from 1 to 11 | 7 |
 | `-w`, `--width METERS` | the width of the path | 0.6 |
-| `--lawn METERS` | how far across your lawn is, to 0.1 m, in place of `--width` | |
+| `--lawn METERS` | your lawn's size, to 0.1 m, in place of `--width`: the round form's diameter, and the square form's side | |
 | `--gap METERS` | the width of the grass between rings | 0.3 |
 | `--require FEATURE` | leave out the designs that lack it (can be repeated) | |
 | `--prefer FEATURE` | rank the designs that have it first (can be repeated) | |
@@ -43,13 +43,19 @@ rings. An exact fit counts. All three commands then give just what they would fo
 So `list --lawn 15` says:
 
     A path 0.53 m wide, with 0.3 m of grass between rings, needs a lawn 15.0 m across.
+    The square form needs a square lawn of that size.
 
 That size is still the one that's needed. It's your lawn's, unless the labyrinth leaves 0.1 m or more
 to spare: with `--lawn 16` it's 15.9 m. NOTES.md has an open question about this.
 
-It exits with 2 for `--lawn` with `--width`, for a size that isn't a whole number of tenths above 0,
-and for a lawn that's too small for a path of one centimeter, or so large that `--width` couldn't
-give its path.
+The command can't know your lawn's shape. With or without `--lawn`, the size is the round form's
+diameter, and the square form's side. So `stake --lawn 15 --form square` says that it "needs a square
+lawn 15.0 m on each side". A square form fits on a round lawn if you give at most 0.7 of that lawn's
+diameter, which is `--lawn 10.5` for one that's 15 m across.
+
+A command exits with 2 for `--lawn` with `--width`, for a size that isn't a whole number of tenths
+above 0, and for a lawn that's too small for a path of one centimeter, or so large that `--width`
+couldn't give its path.
 
 ## Staking one out
 
@@ -153,7 +159,10 @@ tested:
   path in the SVG. At steps of a ring's spacing, the two agree within half a pixel plus 3 mm. The
   tape and the ropes fit the pegs and the path's true width, no peg is spare, and no two share a
   spot. All 2,780 designs are tried in both forms at fixed widths, and a sample at generated widths.
-  Rounding to the nearest millimeter is checked on five whole tables.
+  Rounding to the nearest millimeter is checked on a few whole tables.
+- **The lawn's shape.** For those same designs and widths, every peg stands on a lawn of the size and
+  shape that its table gives, to within rounding. On a sample, each form's pegs also stand on the
+  lawn that `list` gives for it.
 - **The amounts.** The square form's are compared with a count in whole numbers, and the round
   form's with the formulas in NOTES.md. The round form's are worked out in floating point, so one
   within about a billionth of a whole number could be rounded to either side of it.

@@ -14,9 +14,12 @@ import ./sheet
 
 // Finds the labyrinths that can be laid out on a lawn, and ranks them by their walking rhythm.
 data Options {
-  rings: RingCount?,         // how many rings, from 1 to 11 (7 by default)
-  width: Width?,             // how wide the path is, in meters (0.600 by default)
-  span: Span?,               // use the widest path that fits a lawn this far across, to 0.1 m
+  rings: RingCount?,  // how many rings, from 1 to 11 (7 by default)
+  width: Width?,      // how wide the path is, in meters (0.600 by default)
+  // use the widest path that fits a lawn of this size, to 0.1 m.
+  // The size is the round form's diameter, and the square form's side,
+  // so the square form needs a square lawn
+  span: Span?,
   gap: Width = 0.3,          // how wide the grass between rings is, in meters
   required: List<Feature>,   // leave out the designs that lack this feature
   preferred: List<Feature>,  // rank the designs that have this feature first

@@ -951,3 +951,14 @@ test "the list says which form needs a square lawn" with scenarios {
     expect run_command("list --lawn 16") == CommandResult { stdout }
   })
 }
+
+test "the help says what a lawn's size means for each form" with scenarios {
+  command = each("", "list", "draw", "stake")
+  with_tool(() => {
+    help = run_command("{command} --help").stdout
+    rest = help.cut_text("--lawn METERS").1 else panic("the help describes --lawn")
+    description = rest.cut_text("\n  -").0
+    expect description.contains("the round form's diameter, and the square form's side")
+    expect description.contains("the square form needs a square lawn")
+  })
+}
