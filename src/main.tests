@@ -962,3 +962,93 @@ test "the help says what a lawn's size means for each form" with scenarios {
     expect description.contains("the square form needs a square lawn")
   })
 }
+
+test "stakes out a ring order that's pasted with no-break spaces" with scenarios {
+  stdout = """
+    Ring order 3 2 1 4, in round form.
+    A path 0.6 m wide, with 0.3 m of grass between rings, needs a lawn 10.8 m across.
+    The clearing is 2.4 m across. It all takes 51 sq m of surface and 160 m of edging.
+
+    Peg       X      Y   Tape  Walked  Way       Pivot X  Pivot Y  Inner  Outer
+      1   0.000  5.400  5.400   0.000  start
+      2   0.000  3.818  3.818   1.582  straight
+      3   0.900  2.546  2.700   3.243  right       1.350    3.818  1.050  1.650
+      4  -1.929  1.890  2.700  17.142  left        0.000    0.000  2.400  3.000
+      5  -2.571  2.519  3.600  18.556  right      -2.250    2.205  0.150  0.750
+      6   1.200  3.394  3.600  37.088  right       0.000    0.000  3.300  3.900
+      7   1.500  4.243  4.500  38.502  left        1.350    3.818  0.150  0.750
+      8  -3.214  3.149  4.500  61.667  left        0.000    0.000  4.200  4.800
+      9  -1.286  1.260  1.800  65.908  left       -2.250    2.205  1.050  1.650
+     10   0.600  1.697  1.800  75.174  right       0.000    0.000  1.500  2.100
+     11   0.000  1.273  1.273  76.033  right       0.450    1.273  0.150  0.750
+     12   0.000  0.000  0.000  77.306  straight
+
+    """
+  with_tool(() => {
+    expect run_command("stake --order '3\u{a0}2\u{a0}1\u{a0}4'") == CommandResult { stdout }
+    expect_no_pegs("--order '2\u{a0}1\u{a0}3'", 2, "cross")
+  })
+}
+
+test "stakes out a ring order that has several kinds of space" with scenarios {
+  stdout = """
+    Ring order 1 2 3, in square form.
+    A path 0.6 m wide, with 0.3 m of grass between rings, needs a square lawn 9.0 m on each side.
+    The clearing is 2.4 m across. It all takes 45 sq m of surface and 140 m of edging.
+
+    Peg       X       Y   Tape  Walked  Way       Pivot X  Pivot Y  Inner  Outer
+      1  -0.900   4.500  4.589   0.000  start
+      2  -0.900   3.600  3.711   0.900  straight
+      3  -3.600   3.600  5.091   3.600  straight
+      4  -3.600  -3.600  5.091  10.800  straight
+      5   3.600  -3.600  5.091  18.000  straight
+      6   3.600   3.600  5.091  25.200  straight
+      7   0.000   3.600  3.600  28.800  straight
+      8   0.000   2.700  2.700  29.700  straight
+      9   2.700   2.700  3.818  32.400  straight
+     10   2.700  -2.700  3.818  37.800  straight
+     11  -2.700  -2.700  3.818  43.200  straight
+     12  -2.700   2.700  3.818  48.600  straight
+     13  -0.900   2.700  2.846  50.400  straight
+     14  -0.900   1.800  2.012  51.300  straight
+     15  -1.800   1.800  2.546  52.200  straight
+     16  -1.800  -1.800  2.546  55.800  straight
+     17   1.800  -1.800  2.546  59.400  straight
+     18   1.800   1.800  2.546  63.000  straight
+     19   0.000   1.800  1.800  64.800  straight
+     20   0.000   0.000  0.000  66.600  straight
+
+    """
+  order = "\u{a0}1\u{2009} 2\u{3000}3\u{202f}"
+  with_tool(() => {
+    expect run_command("stake --order '{order}' --form square") == CommandResult { stdout }
+  })
+}
+
+// These are the 25 characters with Unicode's White_Space property.
+const white_space = "\t\n\u{b}\u{c}\r \u{85}\u{a0}\u{1680}"
+  + "\u{2000}\u{2001}\u{2002}\u{2003}\u{2004}\u{2005}\u{2006}\u{2007}\u{2008}\u{2009}\u{200a}"
+  + "\u{2028}\u{2029}\u{202f}\u{205f}\u{3000}"
+
+// The answer may be a refusal, whose reason is the same too.
+test "an order gives the same answer, whatever white space is between or around it" with scenarios {
+  set_time_limit(120s)
+  order = each("3 2 1 4", "1 2 3 4 5 6 7 8 11 10 9", "1", "2 1 3", "1 1 2", "1, 2", "")
+  with_tool(() => {
+    plain = run_command("stake --order '{order}'")
+    for space in white_space.char_list().map(char => "{char}") + [white_space] {
+      spaced = order.replace(" ", space)
+      expect run_command("stake --order '{spaced}'") == plain
+      expect run_command("stake --order '{space}{spaced}{space}'") == plain
+    }
+  })
+}
+
+test "refuses an order with a blank that isn't white space" with scenarios {
+  blank = each("\u{200b}", "\u{1f}", "\u{180e}", "\u{2060}", "\u{2800}", "\u{feff}")
+  with_tool(() => {
+    for order in ["3{blank}2{blank}1", "{blank}3 2 1", "3 2 1 {blank}"] {
+      expect_no_pegs("--order '{order}'", 2, "has to be ring numbers with spaces between them")
+    }
+  })
+}
