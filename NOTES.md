@@ -32,6 +32,7 @@
 14. With `--lawn`, the labyrinth fits on my lawn, and wouldn't if its path were a centimeter wider.
 15. Every peg stands on a lawn of the size that its table gives, to within rounding: a square one
     where the table says so, and otherwise a round one.
+16. A ring order gives the same answer, whatever white space is between or around its numbers.
 
 ## Other rules
 - The rhythm score is sway, variety and echo, as src/rhythm.stet works them out.
@@ -69,6 +70,8 @@
   that length, plus the clearing's perimeter, less the path's width. Each is rounded up to a whole
   number, unless it's one already, and is written with no commas.
 - The numbers in `--order` are plain digits, with any amount of white space between or around them.
+  That's every character that Unicode counts as white space, in any mix. Anything else is refused,
+  such as a comma or a zero-width space.
 - `--order` clashes with a `--rank` or a `--rings` that's typed, even one that has its default value.
 - `stake` accepts a lawn of exactly 1,000 m. A reason to exit with 2 comes before one to exit with 1.
 - If an order lacks several required features, the reason names each of them once.

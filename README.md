@@ -72,7 +72,8 @@ of pegs on the path's middle line, in walking order. Its figures are in meters, 
 | Inner, Outer | for a curve, the rope's lengths for the path's two edges |
 
 `--order` can pick a design that's set aside as a reversal. It sets the number of rings, and
-preferences have no effect on it.
+preferences have no effect on it. Its numbers may have any white space between or around them, such
+as the no-break spaces in pasted text.
 
 `stake` exits with 2 for an order that can't be walked, for `--order` with `--rank` or with a
 `--rings` that disagrees, and for a labyrinth over 1,000 m across. Otherwise it exits with 1 if
@@ -153,6 +154,8 @@ tested:
   scores, features and lengths, the lawn's size, and the sentence on scale. A save is tried with
   kills, power cuts and a failing disk. The design that `stake` picks is compared with the same
   model, and each of its refusals is tried, with its reason and exit code.
+- **White space in `--order`.** A few orders, good and bad, give the same answer with each of
+  Unicode's 25 white space characters, and with all of them at once, as with plain spaces.
 - **`--lawn`.** On generated lawns of up to 100 m, each command's output, reason and exit code are
   those for typing the width that's found by trying each centimeter. Each of its refusals is tried.
 - **The pegs.** The tests read the table back, join the pegs as it says, and follow them beside the

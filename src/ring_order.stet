@@ -1,4 +1,5 @@
 // A ring order that the planner types, such as "3 2 1 4".
+import unicode
 import ./designs { Design, RingCount, max_rings }
 
 pub data Numbers { rings: List<Int> }
@@ -12,7 +13,7 @@ pub Numbers is FromText {
 
   fn read(text: Str) -> Numbers? {
     var rings = List<Int>()
-    for word in text.words() { rings.push(try word.parse_digits(10)) }
+    for word in unicode.words(text) { rings.push(try word.parse_digits(10)) }
     Numbers { rings }
   }
 }
