@@ -1,13 +1,5 @@
 # Notes
 
-## Open questions about the spec
-- **Should the sentence on the lawn give the size from `--lawn`, even where that's 0.1 m or more
-  larger than the labyrinth?** The ticket "Fit the path to my lawn" asks for my lawn's size there. It
-  doesn't mention rule 9, which forbids that. A path of whole centimeters can leave almost 0.26 m
-  to spare, so the two often clash, though not in any of the ticket's cases. For now rule 9 stands:
-  `list --lawn 16` fits a labyrinth of 15.84 m, and says "needs a lawn 15.9 m across", not 16.0. To
-  always see my lawn's size, rule 9 needs an exception, or that size needs a sentence of its own.
-
 ## Rules that must always hold
 1. The path visits every ring exactly once, and leads from the entrance to the center.
 2. Turns on the same side never cross, and the path as drawn never branches or touches itself,

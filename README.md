@@ -46,7 +46,7 @@ So `list --lawn 15` says:
     The square form needs a square lawn of that size.
 
 That size is still the one that's needed. It's your lawn's, unless the labyrinth leaves 0.1 m or more
-to spare: with `--lawn 16` it's 15.9 m. NOTES.md has an open question about this.
+to spare: with `--lawn 16` it's 15.9 m.
 
 The command can't know your lawn's shape. With or without `--lawn`, the size is the round form's
 diameter, and the square form's side. So `stake --lawn 15 --form square` says that it "needs a square
