@@ -1,17 +1,17 @@
 // These tests run the real main on a simulated machine.
 import server/scenarios { CommandResult, check_all_or_nothing, read_file, run_command, write_file }
+import ./commands/model { Request, Small, word_for }
 import ./helpers
 import ./picture
 import ./rhythm
-import ./route
 import ./svg
 
-fn with_tool(scene: fn()) { scenarios.run(main, autostart: false, scene) }
+pub fn with_tool(scene: fn()) { scenarios.run(main, autostart: false, scene) }
 
 const tables = embed "commands/tables/"
 
 // The command succeeds, and prints just what's in this file of commands/tables/.
-fn expect_table(command: Str, file: Str) {
+pub fn expect_table(command: Str, file: Str) {
   (_, contents) = tables.first_where(((name, _)) => name == file) else panic("the file is there")
   stdout = contents.utf8() else panic("a table is text")
   expect run_command(command) == CommandResult { stdout }
@@ -37,7 +37,7 @@ test "rounds the lawn up unless it's whole tenths, and a walk to the nearest" wi
   })
 }
 
-fn note_drawn(arguments: Str) -> Text {
+pub fn note_drawn(arguments: Str) -> Text {
   page = svg.parse(run_command("draw {arguments}").stdout)
   picture.expect_picture(page)
   page.only("text.note").text
@@ -142,53 +142,6 @@ test "draws only what's required, and what's preferred first" with scenarios {
     expect orders_drawn("-r 4 --require symmetric --prefer deep-entry") == ["1 2 3 4"]
     expect orders_drawn("-r 4 --require gentle --require far-finish") == ["1 4 3 2"]
   })
-}
-
-table word_for(feature: Feature) -> Str {
-  :early_center => "early-center"
-  :late_edge    => "late-edge"
-  :deep_entry   => "deep-entry"
-  :far_finish   => "far-finish"
-  :gentle       => "gentle"
-  :symmetric    => "symmetric"
-}
-
-// With more required features than this, most requests would have nothing to show.
-type Few = List<Feature> where it.size <= 3
-type Small = Int where 1 <= it <= 6
-
-data Request { rings: RingCount, required: Few, preferred: List<Feature>, site: Lawn }
-
-fn Request.arguments(self) -> Text {
-  var words = "--rings {@rings} --width {@site.path_width} --gap {@site.gap}"
-  for feature in @required { words.add(" --require {word_for(feature)}") }
-  for feature in @preferred { words.add(" --prefer {word_for(feature)}") }
-  words
-}
-
-fn Request.allowed(self) -> List<Design> {
-  designs.all(@rings).filter(design => @required.all(feature => features.has(design, feature)))
-}
-
-// Goes through the allowed designs from best to worst, and skips any whose reversal it has seen.
-fn Request.best_first(self) -> List<Design> {
-  preferred = Set.of(@preferred)
-  scored = @allowed().map(design => {
-    met = preferred.count(feature => features.has(design, feature))
-    (-1000 * met - rhythm.of(design).total(), design)
-  })
-
-  var shown = List<Design>(), seen = Set<Text>()
-  for (_, design) in scored.sorted_by(row => (row.0, row.1.stops)) {
-    if not seen.has("{design.reversed()}") { shown.push(design) }
-    seen.add("{design}")
-  }
-
-  shown
-}
-
-fn Request.length(self, design: Design, form: route.Form) -> Text {
-  "{@site.walking_length(design, form).to_fixed(1)} m"
 }
 
 fn expect_list(request: Request) {
@@ -332,7 +285,7 @@ test "stakes out the design at a rank, with its true widths" with scenarios {
 }
 
 // A refusal gives its reason, and prints and saves nothing.
-fn expect_refusal(command: Str, exit_code: Int, reason: Str) {
+pub fn expect_refusal(command: Str, exit_code: Int, reason: Str) {
   for out in ["", "--out saved"] {
     refusal = run_command("{command} {out}")
     expect refusal.exit_code == exit_code and refusal.stdout == ""
@@ -340,7 +293,7 @@ fn expect_refusal(command: Str, exit_code: Int, reason: Str) {
   }
 }
 
-fn expect_no_pegs(arguments: Str, exit_code: Int, reason: Str) {
+pub fn expect_no_pegs(arguments: Str, exit_code: Int, reason: Str) {
   expect_refusal("stake {arguments}", exit_code, reason)
 }
 
@@ -390,198 +343,6 @@ test "stakes what a simple model does" (request: Request, rank: Small, form: For
   })
 }
 
-test "stakes out a ring order that's set aside as a reversal" with scenarios {
-  with_tool(() => {
-    expect_table("stake --order '3 2 1 4' --width 1.2 --gap 0.4", "order-reversal.txt")
-  })
-}
-
-test "an order sets the rings, whatever is preferred or agrees with it" with scenarios {
-  extra = each("", "--rings 4", "--prefer symmetric", "--require deep-entry --require gentle")
-  order = each("3 2 1 4", " 3  2 1 4 ")
-  with_tool(() => {
-    stdout = pegs.text(helpers.design([3, 2, 1, 4]), :square, Lawn { path_width: 0.6, gap: 0.3 })
-    expect run_command("stake --order '{order}' --form square {extra}") == CommandResult { stdout }
-  })
-}
-
-test "stakes any design by its order, if it has what's required" (
-  rings: RingCount,
-  pick: u16,
-  required: Few,
-  form: Form,
-) with scenarios {
-  set_time_limit(120s)
-  design = helpers.any_design(rings, pick)
-  var arguments = "--order '{design}' --form {form.name}"
-  for feature in required { arguments.add(" --require {word_for(feature)}") }
-  lacking = required.filter(feature => not features.has(design, feature))
-  with_tool(() => {
-    if lacking.is_empty() {
-      stdout = pegs.text(design, form, Lawn { path_width: 0.6, gap: 0.3 })
-      expect run_command("stake {arguments}") == CommandResult { stdout }
-    }
-
-    for feature in lacking { expect_no_pegs(arguments, 1, word_for(feature)) }
-  })
-}
-
-test "names just the required features that an order lacks" with scenarios {
-  stderr = "labyrinths: ring order 1 2 3 lacks what's required: deep-entry, far-finish\n"
-  required = "--require far-finish --require gentle --require deep-entry --require far-finish"
-  with_tool(() => {
-    expect_no_pegs("--order '1 2 3' --require deep-entry", 1, "deep-entry")
-    expect run_command("stake --order '1 2 3' {required}") == CommandResult { exit_code: 1, stderr }
-  })
-}
-
-// Exiting with 2 comes first, even where the order also lacks a required feature.
-test "refuses an order that can't be walked, or that clashes with other options" with scenarios {
-  required = each("", "--require deep-entry")
-  with_tool(() => {
-    for (arguments, reason) in [
-      ("--order '2 1 3'", "cross"),
-      ("--order '2 1'", "cross"),
-      ("--order '1 2 3 4 5 6 7 8 9 11 10'", "cross"),
-      ("--order '1 1 2'", "once each"),
-      ("--order '1 2 4'", "once each"),
-      ("--order '0 1 2'", "once each"),
-      ("--order ''", "from 1 to 11 rings"),
-      ("--order '1 2 3 4 5 6 7 8 9 10 11 12'", "from 1 to 11 rings"),
-      ("--order '1,2,3'", "ring numbers"),
-      ("--order '1 -2 3'", "ring numbers"),
-      ("--order '1 99999999999999999999'", "ring numbers"),
-      ("--order '1 2 3' --rank 1", "--rank"),
-      ("--order '1 2 3' --rings 7", "--rings"),
-      ("--order '1 2 3' --rings 2", "--rings"),
-    ] {
-      expect_no_pegs("{arguments} {required}", 2, reason)
-    }
-  })
-}
-
-test "the limit on the lawn goes by an order's own rings" with scenarios {
-  with_tool(() => {
-    expect run_command("stake --order '1 2 3' --width 20 --gap 80").exit_code == 0
-    expect_no_pegs("--order '1 2 3' --width 20 --gap 80.001 --require deep-entry", 2, "1,000 m")
-    expect_no_pegs("--order '1 2 3 4 5 6 7 8 9' --width 20 --gap 30", 2, "1,000 m")
-  })
-}
-
-test "lists with the widest path that fits on a lawn" with scenarios {
-  with_tool(() => expect_table("list --lawn 15", "lawn-list.txt"))
-}
-
-test "a path that fits the lawn exactly counts" with scenarios {
-  with_tool(() => {
-    expect_table("list --rings 5 --lawn 14 --require far-finish", "lawn-exact-fit.txt")
-  })
-}
-
-test "the path that's fitted is whole centimeters, though the gap isn't" with scenarios {
-  with_tool(() => expect_table("list --rings 3 --lawn 10 --gap 0.122", "lawn-odd-gap.txt"))
-}
-
-test "fits the path to a lawn by an order's own rings" with scenarios {
-  with_tool(() => expect_table("stake --order '3 2 1 4' --lawn 12.2", "lawn-order.txt"))
-}
-
-test "fits a path of one centimeter" with scenarios {
-  with_tool(() => expect_table("list --rings 1 --lawn 1.9", "lawn-one-centimeter.txt"))
-}
-
-test "draws with the widest path that fits on a lawn" with scenarios {
-  with_tool(() => {
-    expect note_drawn("--rings 2 --lawn 7.5")
-      == "A path 0.63 m wide, with 0.3 m of grass between rings, needs a lawn 7.5 m across."
-    drawn = run_command("draw --rings 2 --lawn 7.5")
-    expect drawn == run_command("draw --rings 2 --width 0.63")
-    expect drawn.stdout.contains(`<path class="walk" stroke-width="44.03"`)
-    expect drawn.stdout.contains(">30.0 m to the center, in round form<")
-    expect drawn.stdout.contains(">39.1 m to the center, in square form<")
-  })
-}
-
-// The labyrinth takes 15.84 m, and the lawn that's told is never 0.1 m larger (NOTES.md, rule 9).
-test "tells the lawn that's needed, where the one that's given has 0.1 m to spare" with scenarios {
-  command = each("list", "draw", "stake")
-  with_tool(() => {
-    expect run_command("{command} --lawn 16").stdout.contains(
-      "A path 0.58 m wide, with 0.3 m of grass between rings, needs a lawn 15.9 m across."
-    )
-  })
-}
-
-test "refuses a lawn that's no size, holds no path, or comes with a width" with scenarios {
-  command = each("list", "draw", "stake")
-  with_tool(() => {
-    for (arguments, reason) in [
-      ("--lawn 16.2 --width 0.6", "--width"),
-      ("-w 0.5 --lawn 16.2", "--width"),
-      ("--lawn 0", "more than 0"),
-      ("--lawn -15", "more than 0"),
-      ("--lawn 15.25", "--lawn has to be a number"),
-      ("--lawn 15.0001", "--lawn has to be a number"),
-      ("--lawn nan", "--lawn has to be a number"),
-      ("--lawn wide", "--lawn has to be a number"),
-      ("--rings 1 --lawn 1.8", "small"),
-      ("--rings 1 --lawn 1.8 --gap 0.291", "small"),
-      ("--rings 2 --lawn 0.1 --require deep-entry", "small"),
-      ("--lawn 15 --gap 9223372036854775.807", "small"),
-      ("--lawn 922337203685477580.7", "large"),
-    ] {
-      expect_refusal("{command} {arguments}", 2, reason)
-    }
-  })
-}
-
-// The output, the exit code and the reason for any failure are all as if the width had been typed.
-fn expect_as_if_typed(command: Str, rings: Int, span: Span, gap: Width, shape: Form = :round) {
-  with_lawn = "{command} --gap {gap} --lawn {span}"
-  site = helpers.widest_by_trial(span, rings, gap) else return expect_refusal(with_lawn, 2, "small")
-  outcome = run_command(with_lawn)
-  expect outcome == run_command("{command} --gap {gap} --width {site.path_width}")
-  if outcome.exit_code == 0 { helpers.expect_lawn_fits(outcome.stdout, rings, site, shape) }
-}
-
-// These keep the search by trial short. lawn.tests has the largest lawn.
-type Tenths = Int where 1 <= it <= 1000
-type Millimeters = Int where 1 <= it <= 2000
-
-test "a lawn gives what typing its widest path does" (
-  rings: RingCount,
-  tenths: Tenths,
-  millimeters: Millimeters,
-  required: Feature,
-  preferred: Feature,
-  rank: Small,
-  form: Form,
-) with scenarios {
-  set_time_limit(120s)
-  (span, gap) = (Span.units(tenths), Width.units(millimeters))
-  wishes = "--require {word_for(required)} --prefer {word_for(preferred)}"
-  with_tool(() => {
-    for (command, shape) in [
-      ("list --rings {rings}", Form.round),
-      ("draw --rings {rings} --from {rank} --top 1", Form.round),
-      ("stake --rings {rings} --rank {rank} --form {form.name}", form),
-      ("stake --order '{helpers.any_design(rings, u16(rank))}' --form {form.name}", form),
-    ] {
-      expect_as_if_typed("{command} {wishes}", rings, span, gap, shape)
-    }
-  })
-}
-
-// With eleven rings, the first lawn's labyrinth takes 999.96 m, and the second's 1,000.22 m.
-test "the limit on staking goes by the labyrinth that's fitted" with scenarios {
-  order = "--order '1 2 3 4 5 6 7 8 9 10 11'"
-  with_tool(() => {
-    expect run_command("stake {order} --lawn 1000.2").stdout.contains("a lawn 1000.0 m across")
-    expect_no_pegs("{order} --lawn 1000.3", 2, "over 1,000 m")
-    for command in ["list", "draw", "stake"] { expect_as_if_typed(command, 7, 1000.1, 0.3) }
-  })
-}
-
 // Nine of these pegs would be off a round lawn of that size.
 test "says that the square form needs a square lawn" with scenarios {
   with_tool(() => expect_table("stake --lawn 15 --form square", "lawn-square.txt"))
@@ -605,45 +366,5 @@ test "the help says what a lawn's size means for each form" with scenarios {
     description = rest.cut_text("\n  -").0
     expect description.contains("the round form's diameter, and the square form's side")
     expect description.contains("the square form needs a square lawn")
-  })
-}
-
-test "stakes out a ring order that's pasted with no-break spaces" with scenarios {
-  with_tool(() => {
-    expect_table("stake --order '3\u{a0}2\u{a0}1\u{a0}4'", "order-no-break-spaces.txt")
-    expect_no_pegs("--order '2\u{a0}1\u{a0}3'", 2, "cross")
-  })
-}
-
-test "stakes out a ring order that has several kinds of space" with scenarios {
-  order = "\u{a0}1\u{2009} 2\u{3000}3\u{202f}"
-  with_tool(() => expect_table("stake --order '{order}' --form square", "order-mixed-spaces.txt"))
-}
-
-// These are the 25 characters with Unicode's White_Space property.
-const white_space = "\t\n\u{b}\u{c}\r \u{85}\u{a0}\u{1680}"
-  + "\u{2000}\u{2001}\u{2002}\u{2003}\u{2004}\u{2005}\u{2006}\u{2007}\u{2008}\u{2009}\u{200a}"
-  + "\u{2028}\u{2029}\u{202f}\u{205f}\u{3000}"
-
-// The answer may be a refusal, whose reason is the same too.
-test "an order gives the same answer, whatever white space is between or around it" with scenarios {
-  set_time_limit(120s)
-  order = each("3 2 1 4", "1 2 3 4 5 6 7 8 11 10 9", "1", "2 1 3", "1 1 2", "1, 2", "")
-  with_tool(() => {
-    plain = run_command("stake --order '{order}'")
-    for space in white_space.char_list().map(char => "{char}") + [white_space] {
-      spaced = order.replace(" ", space)
-      expect run_command("stake --order '{spaced}'") == plain
-      expect run_command("stake --order '{space}{spaced}{space}'") == plain
-    }
-  })
-}
-
-test "refuses an order with a blank that isn't white space" with scenarios {
-  blank = each("\u{200b}", "\u{1f}", "\u{180e}", "\u{2060}", "\u{2800}", "\u{feff}")
-  with_tool(() => {
-    for order in ["3{blank}2{blank}1", "{blank}3 2 1", "3 2 1 {blank}"] {
-      expect_no_pegs("--order '{order}'", 2, "has to be ring numbers with spaces between them")
-    }
   })
 }
