@@ -4,8 +4,9 @@ import ../designs { RingCount }
 import ../features { Feature }
 import ../helpers
 import ../lawn { Span, Width }
-import ../main { expect_no_pegs, expect_refusal, expect_table, note_drawn, with_tool }
+import ../main { expect_no_pegs, expect_refusal, expect_table, with_tool }
 import ../route { Form }
+import ./draw { note_drawn }
 import ./model { Small, word_for }
 
 test "lists with the widest path that fits on a lawn" with scenarios {

@@ -52,3 +52,14 @@ pub fn Request.best_first(self) -> List<Design> {
 pub fn Request.length(self, design: Design, form: Form) -> Text {
   "{@site.walking_length(design, form).to_fixed(1)} m"
 }
+
+// These have the longest rankings.
+pub fn eleven_ring_requests() -> List<Request> {
+  requirements: List<Few> = [[], [:late_edge], [:deep_entry, :gentle]]
+  requirements.map(required => Request {
+    rings: 11,
+    required,
+    preferred: [:early_center, :symmetric, :early_center],
+    site: Lawn { path_width: 0.9, gap: 0.15 },
+  })
+}

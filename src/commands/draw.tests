@@ -1,0 +1,114 @@
+// The `draw` command.
+import server/scenarios { run_command }
+import ../helpers
+import ../main { with_tool }
+import ../picture
+import ../svg
+import ./model { Request, Small }
+
+pub fn note_drawn(arguments: Str) -> Text {
+  page = svg.parse(run_command("draw {arguments}").stdout)
+  picture.expect_picture(page)
+  page.only("text.note").text
+}
+
+// Returns the ranks that head the rows of a sheet.
+fn ranks_drawn(arguments: Str) -> List<Text> {
+  svg = run_command("draw {arguments}").stdout
+  svg.split_text(">No. ").list()[1..].map(rest => "{rest.cut('<').0}")
+}
+
+// Returns the ring orders on a sheet.
+fn orders_drawn(arguments: Str) -> List<Text> {
+  rows = svg.parse(run_command("draw {arguments}").stdout).all("g")
+  rows.map(row => row.all("g")[0].only("text.order").text)
+}
+
+test "draws the ranks that are asked for, as far as they go" with scenarios {
+  with_tool(() => {
+    expect ranks_drawn("") == ["1", "2", "3"]
+    expect ranks_drawn("--from 5 --top 2") == ["5", "6"]
+    expect ranks_drawn("--rings 4 --from 2 --top 9223372036854775807") == ["2"]
+    expect run_command("draw --top 0").exit_code == 2
+    expect run_command("draw --from 0").exit_code == 2
+  })
+}
+
+test "draws the design that's listed at the same rank" with scenarios {
+  with_tool(() => {
+    svg = run_command("draw --rings 4 --width 0.75 --gap 0.25 --from 2").stdout
+    expect svg.contains(">1 2 3 4<") and not svg.contains(">1 4 3 2<")
+    expect svg.contains(">87.9 m to the center, in round form<")
+    expect svg.contains(">114.0 m to the center, in square form<")
+  })
+}
+
+test "draws only what's required, and what's preferred first" with scenarios {
+  with_tool(() => {
+    expect orders_drawn("-r 4") == ["1 4 3 2", "1 2 3 4"]
+    expect orders_drawn("-r 4 --require deep-entry") == ["3 2 1 4"]
+    expect orders_drawn("-r 4 --prefer deep-entry") == ["3 2 1 4", "1 2 3 4"]
+    expect orders_drawn("-r 4 --prefer symmetric") == ["1 2 3 4", "1 4 3 2"]
+    expect orders_drawn("-r 4 --require symmetric --prefer deep-entry") == ["1 2 3 4"]
+    expect orders_drawn("-r 4 --require gentle --require far-finish") == ["1 4 3 2"]
+  })
+}
+
+test "a sheet says when it isn't to scale, and which strip is drawn wider" with scenarios {
+  with_tool(() => {
+    expect note_drawn("--rings 2 --width 0.641 --gap 0.01")
+      == "A path 0.641 m wide, with 0.01 m of grass between rings, needs a lawn 5.3 m across."
+        + " Not to scale: the grass is drawn wider so that it shows."
+    expect note_drawn("--rings 2 --width 0.64 --gap 0.01")
+      == "A path 0.64 m wide, with 0.01 m of grass between rings, needs a lawn 5.2 m across."
+    expect note_drawn("--rings 1 --width 0.01 --gap 2")
+      == "A path 0.01 m wide, with 2 m of grass between rings, needs a lawn 12.1 m across."
+        + " Not to scale: the path is drawn wider so that it shows."
+    expect note_drawn("--rings 1")
+      == "A path 0.6 m wide, with 0.3 m of grass between rings, needs a lawn 5.4 m across."
+  })
+}
+
+fn expect_sheet(request: Request, from: Int, top: Int) {
+  best_first = request.best_first()
+  outcome = run_command("draw {request.arguments()} --from {from} --top {top}")
+  if best_first.size < from {
+    expect outcome.exit_code == 1 and outcome.stdout == ""
+    return
+  }
+
+  expect outcome.exit_code == 0
+  page = svg.parse(outcome.stdout)
+  picture.expect_picture(page)
+
+  note = page.only("text.note").text
+  expect note
+    == request.site.describe(request.rings, :round)
+      + helpers.scale_warning(request.rings, request.site)
+  helpers.expect_lawn_fits(note, request.rings, request.site)
+
+  rows = page.all("g")
+  expect rows.size == min(top, best_first.size + 1 - from)
+  for index, row in rows {
+    design = best_first[from + index - 1]
+    [words, round, square] = row.all("g") else panic("a row has a description and two plans")
+    expect words.only("text.title rank").text == "No. {from + index}"
+    expect words.only("text.order").text == "{design}"
+    expect round.only("text.caption").text.starts_with(request.length(design, :round))
+    expect square.only("text.caption").text.starts_with(request.length(design, :square))
+  }
+}
+
+test "draws what a simple model does" (request: Request, from: Small, top: Small) with scenarios {
+  set_time_limit(120s)
+  with_tool(() => expect_sheet(request, from, top))
+}
+
+test "draws as the model does with eleven rings, down to the last rank" with scenarios {
+  set_time_limit(120s)
+  request = each(model.eleven_ring_requests())
+  with_tool(() => {
+    expect_sheet(request, 1, 3)
+    expect_sheet(request, request.best_first().size - 1, 3)
+  })
+}
