@@ -22,6 +22,12 @@ pub fn expect_refusal(command: Str, exit_code: Int, reason: Str) {
   }
 }
 
+// The message is all that's written to standard error.
+pub fn expect_exact_refusal(command: Str, exit_code: Int, message: Str) {
+  expect_refusal(command, exit_code, message)
+  expect run_command(command) == CommandResult { exit_code, stderr: "labyrinths: {message}\n" }
+}
+
 pub fn expect_no_pegs(arguments: Str, exit_code: Int, reason: Str) {
   expect_refusal("stake {arguments}", exit_code, reason)
 }

@@ -1,7 +1,7 @@
 // The `draw` command.
 import server/scenarios { run_command }
 import ../helpers
-import ../main { with_tool }
+import ../main { expect_refusal, with_tool }
 import ../picture
 import ../svg
 import ./model { Request, Small }
@@ -29,8 +29,8 @@ test "draws the ranks that are asked for, as far as they go" with scenarios {
     expect ranks_drawn("") == ["1", "2", "3"]
     expect ranks_drawn("--from 5 --top 2") == ["5", "6"]
     expect ranks_drawn("--rings 4 --from 2 --top 9223372036854775807") == ["2"]
-    expect run_command("draw --top 0").exit_code == 2
-    expect run_command("draw --from 0").exit_code == 2
+    expect_refusal("draw --top 0", 2, "has to be at least 1")
+    expect_refusal("draw --from 0", 2, "has to be at least 1")
   })
 }
 
@@ -71,12 +71,10 @@ test "a sheet says when it isn't to scale, and which strip is drawn wider" with 
 
 fn expect_sheet(request: Request, from: Int, top: Int) {
   best_first = request.best_first()
-  outcome = run_command("draw {request.arguments()} --from {from} --top {top}")
-  if best_first.size < from {
-    expect outcome.exit_code == 1 and outcome.stdout == ""
-    return
-  }
+  command = "draw {request.arguments()} --from {from} --top {top}"
+  if best_first.size < from { return expect_refusal(command, 1, "no design") }
 
+  outcome = run_command(command)
   expect outcome.exit_code == 0
   page = svg.parse(outcome.stdout)
   picture.expect_picture(page)

@@ -1,9 +1,9 @@
 // The `list` command.
-import server/scenarios { CommandResult, run_command }
+import server/scenarios { run_command }
 import ../designs
 import ../features { Feature }
 import ../helpers
-import ../main { expect_table, with_tool }
+import ../main { expect_exact_refusal, expect_refusal, expect_table, with_tool }
 import ../rhythm
 import ./model { Request, word_for }
 
@@ -23,20 +23,16 @@ test "filters by what's required, and then ranks by what's preferred" with scena
 }
 
 test "says so when no design has the required features" with scenarios {
-  stderr = "labyrinths: no design with 2 rings has all the required features\n"
-  with_tool(() => {
-    expect run_command("list -r 2 --require deep-entry") == CommandResult { exit_code: 1, stderr }
-  })
+  message = "no design with 2 rings has all the required features"
+  with_tool(() => expect_exact_refusal("list -r 2 --require deep-entry", 1, message))
 }
 
 fn expect_list(request: Request) {
   best_first = request.best_first()
-  outcome = run_command("list {request.arguments()}")
-  if best_first.is_empty() {
-    expect outcome.exit_code == 1 and outcome.stdout == ""
-    return
-  }
+  command = "list {request.arguments()}"
+  if best_first.is_empty() { return expect_refusal(command, 1, "no design") }
 
+  outcome = run_command(command)
   expect outcome.exit_code == 0
   lines = outcome.stdout.lines()
   (possible, allowed) = (designs.all(request.rings).size, request.allowed().size)

@@ -4,7 +4,7 @@ import ../designs { RingCount }
 import ../features
 import ../helpers
 import ../lawn { Lawn }
-import ../main { expect_no_pegs, expect_table, with_tool }
+import ../main { expect_exact_refusal, expect_no_pegs, expect_table, with_tool }
 import ../pegs
 import ../route { Form }
 import ./model { Few, word_for }
@@ -46,11 +46,11 @@ test "stakes any design by its order, if it has what's required" (
 }
 
 test "names just the required features that an order lacks" with scenarios {
-  stderr = "labyrinths: ring order 1 2 3 lacks what's required: deep-entry, far-finish\n"
+  message = "ring order 1 2 3 lacks what's required: deep-entry, far-finish"
   required = "--require far-finish --require gentle --require deep-entry --require far-finish"
   with_tool(() => {
     expect_no_pegs("--order '1 2 3' --require deep-entry", 1, "deep-entry")
-    expect run_command("stake --order '1 2 3' {required}") == CommandResult { exit_code: 1, stderr }
+    expect_exact_refusal("stake --order '1 2 3' {required}", 1, message)
   })
 }
 

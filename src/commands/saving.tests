@@ -1,6 +1,6 @@
 // `--out`, which saves the answer to a file.
 import server/scenarios { CommandResult, check_all_or_nothing, read_file, run_command, write_file }
-import ../main { with_tool }
+import ../main { expect_exact_refusal, with_tool }
 
 test "saves what it would have printed" with scenarios {
   command = each("list", "draw", "stake")
@@ -19,9 +19,9 @@ test "replaces an earlier plan whole or not at all, whatever fails" with scenari
 }
 
 test "saves nothing when there's nothing to draw" with scenarios {
-  stderr = "labyrinths: there's no design at rank 3: the last is 2\n"
+  message = "there's no design at rank 3: the last is 2"
   with_tool(() => {
-    expect run_command("draw -r 4 --from 3 -o plan.svg") == CommandResult { exit_code: 1, stderr }
+    expect_exact_refusal("draw -r 4 --from 3 -o plan.svg", 1, message)
     expect read_file("plan.svg") is none
   })
 }

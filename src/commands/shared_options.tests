@@ -1,6 +1,6 @@
 // The defaults, and the values that are refused, of the options that every command takes.
 import server/scenarios { run_command }
-import ../main { with_tool }
+import ../main { expect_refusal, with_tool }
 
 test "the defaults and the short options are those in the README" with scenarios {
   with_tool(() => {
@@ -12,18 +12,11 @@ test "the defaults and the short options are those in the README" with scenarios
 
 test "refuses a number of rings that's out of range" with scenarios {
   rings = each("0", "12", "-1")
-  with_tool(() => {
-    refusal = run_command("list --rings {rings}")
-    expect refusal.exit_code == 2 and refusal.stdout == ""
-    expect refusal.stderr.contains("has to be from 1 to 11")
-  })
+  with_tool(() => expect_refusal("list --rings {rings}", 2, "has to be from 1 to 11"))
 }
 
 test "refuses a width or a gap that isn't a positive number of whole millimeters" with scenarios {
   option = each("--width", "--gap")
   value = each("0", "-1", "0.0001", "nan", "wide")
-  with_tool(() => {
-    refusal = run_command("list {option} {value}")
-    expect refusal.exit_code == 2 and refusal.stdout == "" and refusal.stderr.contains(option)
-  })
+  with_tool(() => expect_refusal("list {option} {value}", 2, option))
 }
