@@ -23,6 +23,11 @@ test "the path that's fitted is whole centimeters, though the gap isn't" with sc
   with_tool(() => expect_table("list --rings 3 --lawn 10 --gap 0.122", "lawn-odd-gap.txt"))
 }
 
+test "a lawn's size goes by its value, so 15.20 is whole tenths" with scenarios {
+  command = "list --rings 4 --lawn 15.20 --require deep-entry"
+  with_tool(() => expect_table(command, "lawn-trailing-zero.txt"))
+}
+
 test "fits a path of one centimeter" with scenarios {
   with_tool(() => expect_table("list --rings 1 --lawn 1.9", "lawn-one-centimeter.txt"))
 }

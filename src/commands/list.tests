@@ -22,6 +22,11 @@ test "filters by what's required, and then ranks by what's preferred" with scena
   })
 }
 
+test "a preference that's given twice counts once" with scenarios {
+  command = "-r 5 list --prefer gentle --prefer early-center --prefer gentle"
+  with_tool(() => expect_table(command, "list-preferences.txt"))
+}
+
 test "says so when no design has the required features" with scenarios {
   message = "no design with 2 rings has all the required features"
   with_tool(() => expect_exact_refusal("list -r 2 --require deep-entry", 1, message))

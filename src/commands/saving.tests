@@ -29,6 +29,7 @@ test "saves nothing when there's nothing to draw" with scenarios {
 test "says so when it can't save" with scenarios {
   with_tool(() => {
     failure = run_command("draw --out missing/plan.svg")
-    expect failure.exit_code == 3 and failure.stderr.contains("no such file or folder")
+    expect failure.exit_code == 3 and failure.stdout == ""
+    expect failure.stderr.contains("no such file or folder")
   })
 }

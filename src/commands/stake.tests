@@ -40,8 +40,7 @@ test "gives no pegs when there's no design at the rank" with scenarios {
 test "stakes a lawn of 1,000 m and no more, though a larger one is listed and drawn"
     with scenarios {
   with_tool(() => {
-    expect run_command("stake --rings 3 --width 20 --gap 80").stdout
-      .contains("needs a lawn 1000.0 m across.\nThe clearing is 220 m across.")
+    expect_table("stake --rings 3 --width 20 --gap 80", "stake-largest-lawn.txt")
     for widths in ["--width 20 --gap 80.001", "--width 9223372036854775.807"] {
       expect_no_pegs("--rings 3 {widths}", 2, "over 1,000 m")
       expect_no_pegs("--rings 3 {widths} --rank 3", 2, "over 1,000 m")
