@@ -3,6 +3,7 @@
 import ./designs
 import ./helpers
 import ./sheet
+import ./sheet_rows
 import ./svg
 
 // Each number in the SVG is rounded to 0.01, and a measurement can depend on several.
@@ -26,8 +27,8 @@ data Plan {
 
 fn Plan.of(design: Design, form: Form, site: Lawn) -> Plan {
   rings = design.ring_count()
-  row = svg.parse(sheet.draw(rings, [design], 1, site)).only("g")
-  group = row.all("g")[if form is :round { 1 } else { 2 }]
+  row = sheet_rows.drawn_alone(design, site)
+  group = row.plan(form)
   walk = group.only("path.walk")
   edge = reach(group.children[0], form)
 

@@ -5,7 +5,7 @@ import ./designs
 import ./helpers { LawnTold }
 import ./listing
 import ./ranking
-import ./sheet
+import ./sheet_rows
 import ./svg
 
 const center = svg.Point { x: 0.0, y: 0.0 }
@@ -93,8 +93,7 @@ fn expect_no_spare_peg(pegs: [Peg]) {
 // After any distance along the pegs, a walker is where one who followed the plan would be.
 fn expect_path_drawn(pegs: [Peg], design: Design, form: Form, site: Lawn) {
   rings = design.ring_count()
-  row = svg.parse(sheet.draw(rings, [design], 1, site)).only("g")
-  drawn = row.all("g")[if form is :round { 1 } else { 2 }].only("path.walk").stroke()
+  drawn = sheet_rows.drawn_alone(design, site).plan(form).only("path.walk").stroke()
   pixel = F64(helpers.millimeters_across(rings, site)) / 1000.0 / 520.0
 
   // Rounding the plan's points adds up to less than half a pixel.

@@ -1,6 +1,7 @@
 // These tests read the SVG back, and measure it as a planner with a ruler would.
 import ./designs
 import ./helpers
+import ./sheet_rows
 import ./svg { Element, Point, read_number }
 
 // Returns the length of a path, which has to end at (0, 0). Each arc has to set out in the
@@ -29,15 +30,14 @@ test "the widths and the walking lengths are those of the paths as drawn" {
   rings = each(1..=11)
   for design in designs.all(rings) {
     sheet = svg.parse(draw(rings, [design], 1, Lawn { path_width: 0.75, gap: 0.25 }))
-    plans = sheet.only("g").all("g")[1..]
-    expect plans.size == 2
-    expect plans[0].only("circle.grass").number("r") == 260.0
-    square = plans[1].only("rect.grass")
+    row = sheet_rows.only(sheet)
+    expect row.round.only("circle.grass").number("r") == 260.0
+    square = row.square.only("rect.grass")
     expect square.number("x") == -260.0 and square.number("y") == -260.0
     expect square.number("width") == 520.0 and square.number("height") == 520.0
     meters_per_pixel = meters_across(sheet) / 520.0
 
-    for plan in plans {
+    for plan in row.plans() {
       walk = plan.only("path.walk")
       expect (walk.number("stroke-width") * meters_per_pixel - 0.75).abs() < 0.001
 
@@ -61,7 +61,7 @@ fn expect_true_sizes(design: Design, site: Lawn) {
   helpers.expect_lawn_fits(note, rings, site)
   expect note.cut_text(" m across.").1 == helpers.scale_warning(rings, site)
 
-  for plan in sheet.only("g").all("g")[1..] {
+  for plan in sheet_rows.only(sheet).plans() {
     walk = plan.only("path.walk")
     width = walk.number("stroke-width") * pixel
 
@@ -125,7 +125,7 @@ test "each row's rank, order, scores, features, chart and plans are of its own d
   sheet = svg.parse(draw(rings, chosen, 5, usual_site))
   expect sheet.only("text.title").text.starts_with("Labyrinths of {rings} ring")
 
-  rows = sheet.all("g")
+  rows = sheet_rows.all(sheet)
   expect rows.size == chosen.size
   for index, design in chosen {
     score = rhythm.of(design)
@@ -136,14 +136,13 @@ test "each row's rank, order, scores, features, chart and plans are of its own d
       "sway {score.sway}, variety {score.variety}, echo {score.echo}",
     ]
 
-    groups = rows[index].all("g")
-    lines = groups[0].children.filter(child => child.name == "text").map(line => line.text)
+    row = rows[index]
+    lines = row.lines().map(line => line.text)
     expect lines == expected + features.of(design).map(feature => feature.label())
-    expect stops_charted(groups[0].only("g").only("polyline.trace"), rings + 1) == design.stops
+    expect stops_charted(row.chart().only("polyline.trace"), rings + 1) == design.stops
 
     // The other tests measure each design on a sheet of its own.
-    alone = svg.parse(draw(rings, [design], 1, usual_site)).only("g").all("g")
-    expect groups[1..] == alone[1..]
+    expect row.plans() == sheet_rows.drawn_alone(design, usual_site).plans()
   }
 }
 
@@ -156,13 +155,12 @@ test "each part of a rhythm is printed beside its own name" {
 // Only "3 2 1" has all six features, so its description is the longest.
 test "a description's lines stay in their row, and the chart has the center at the top" {
   sheet = svg.parse(draw(3, [helpers.design([3, 2, 1])], 1, usual_site))
-  row = sheet.only("g")
-  description = row.all("g")[0]
-  lines = description.children.filter(child => child.name == "text")
+  row = sheet_rows.only(sheet)
+  lines = row.lines()
   expect lines.size == 4 + features.Feature.all.size
-  expect lines.all(line => 0.0 < line.number("y") < sheet.number("height") - row.offset().y)
+  expect lines.all(line => 0.0 < line.number("y") < sheet.number("height") - row.offset.y)
 
-  [top, bottom] = description.only("g").all("text.small") else panic("the chart has two labels")
+  [top, bottom] = row.chart().all("text.small") else panic("the chart has two labels")
   expect top.text == "center" and top.number("y") < 0.0
   expect bottom.text == "outside" and bottom.number("y") > 190.0
 }
@@ -174,11 +172,10 @@ test "no plan overlaps another, or runs off the sheet" {
 
   // A plan reaches 260 pixels from its center, and down as far as its caption.
   var bottom = sheet.only("text.note").number("y")
-  for row in sheet.all("g") {
-    groups = row.all("g")
-    var right = groups[0].offset().x + 290.0, row_bottom = bottom
-    for plan in groups[1..] {
-      (x, y) = (row.offset().x + plan.offset().x, row.offset().y + plan.offset().y)
+  for row in sheet_rows.all(sheet) {
+    var right = row.description.offset().x + 290.0, row_bottom = bottom
+    for plan in row.plans() {
+      (x, y) = (row.offset.x + plan.offset().x, row.offset.y + plan.offset().y)
       expect x - 260.0 > right and y - 260.0 > bottom
       right = x + 260.0
       row_bottom = max(row_bottom, y + max(260.0, plan.only("text.caption").number("y")))

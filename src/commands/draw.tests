@@ -3,32 +3,31 @@ import server/scenarios { run_command }
 import ../helpers
 import ../main { expect_refusal, with_tool }
 import ../picture
+import ../sheet_rows
 import ../svg
 import ./model { Request, Small }
 
+fn sheet_drawn(arguments: Str) -> svg.Element { svg.parse(run_command("draw {arguments}").stdout) }
+
+fn ranks_drawn(arguments: Str) -> List<Text> {
+  sheet_rows.all(sheet_drawn(arguments)).map(row => row.rank())
+}
+
+fn orders_drawn(arguments: Str) -> List<Text> {
+  sheet_rows.all(sheet_drawn(arguments)).map(row => row.order())
+}
+
 pub fn note_drawn(arguments: Str) -> Text {
-  page = svg.parse(run_command("draw {arguments}").stdout)
+  page = sheet_drawn(arguments)
   picture.expect_picture(page)
   page.only("text.note").text
 }
 
-// Returns the ranks that head the rows of a sheet.
-fn ranks_drawn(arguments: Str) -> List<Text> {
-  svg = run_command("draw {arguments}").stdout
-  svg.split_text(">No. ").list()[1..].map(rest => "{rest.cut('<').0}")
-}
-
-// Returns the ring orders on a sheet.
-fn orders_drawn(arguments: Str) -> List<Text> {
-  rows = svg.parse(run_command("draw {arguments}").stdout).all("g")
-  rows.map(row => row.all("g")[0].only("text.order").text)
-}
-
 test "draws the ranks that are asked for, as far as they go" with scenarios {
   with_tool(() => {
-    expect ranks_drawn("") == ["1", "2", "3"]
-    expect ranks_drawn("--from 5 --top 2") == ["5", "6"]
-    expect ranks_drawn("--rings 4 --from 2 --top 9223372036854775807") == ["2"]
+    expect ranks_drawn("") == ["No. 1", "No. 2", "No. 3"]
+    expect ranks_drawn("--from 5 --top 2") == ["No. 5", "No. 6"]
+    expect ranks_drawn("--rings 4 --from 2 --top 9223372036854775807") == ["No. 2"]
     expect_refusal("draw --top 0", 2, "has to be at least 1")
     expect_refusal("draw --from 0", 2, "has to be at least 1")
   })
@@ -85,15 +84,14 @@ fn expect_sheet(request: Request, from: Int, top: Int) {
       + helpers.scale_warning(request.rings, request.site)
   helpers.expect_lawn_fits(note, request.rings, request.site)
 
-  rows = page.all("g")
+  rows = sheet_rows.all(page)
   expect rows.size == min(top, best_first.size + 1 - from)
   for index, row in rows {
     design = best_first[from + index - 1]
-    [words, round, square] = row.all("g") else panic("a row has a description and two plans")
-    expect words.only("text.title rank").text == "No. {from + index}"
-    expect words.only("text.order").text == "{design}"
-    expect round.only("text.caption").text.starts_with(request.length(design, :round))
-    expect square.only("text.caption").text.starts_with(request.length(design, :square))
+    expect row.rank() == "No. {from + index}"
+    expect row.order() == "{design}"
+    expect row.round.only("text.caption").text.starts_with(request.length(design, :round))
+    expect row.square.only("text.caption").text.starts_with(request.length(design, :square))
   }
 }
 
