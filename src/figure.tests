@@ -1,7 +1,7 @@
 // These tests cut a plan out of a finished sheet, and measure it against the rules in NOTES.md.
 // They know nothing of the route that it was drawn from. Distances are in pixels.
 import ./designs
-import ./helpers
+import ./helpers { center, default_widths }
 import ./sheet
 import ./sheet_rows
 import ./svg
@@ -13,8 +13,6 @@ fn is_near(a: F64, b: F64) -> Bool { (a - b).abs() < tolerance }
 
 // A browser can leave out all or part of a strip that's thinner than a pixel.
 fn is_visible(thickness: F64) -> Bool { thickness > 1.0 - tolerance }
-
-const center = svg.Point { x: 0.0, y: 0.0 }
 
 data Plan {
   form: Form,
@@ -233,9 +231,7 @@ fn expect_true_plan(design: Design, form: Form, site: Lawn) {
 test "every plan is drawn as its design says, and never touches itself" {
   set_time_limit(120s)
   form = each(Form.all)
-  for design in designs.all(each(1..=11)) {
-    expect_true_plan(design, form, Lawn { path_width: 0.6, gap: 0.3 })
-  }
+  for design in designs.all(each(1..=11)) { expect_true_plan(design, form, default_widths) }
 }
 
 test "a plan is true for any width and gap" (rings: designs.RingCount, pick: u16, site: Lawn) {
@@ -261,7 +257,7 @@ test "a rope between the rings, or for the path, is drawn a whole pixel wide" {
 
 // A style outranks an attribute, so a fill or a width there would undo what was measured.
 test "the path is an unfilled stroke of sand, which stands out from the grass" {
-  source = sheet.draw(1, designs.all(1), 1, Lawn { path_width: 0.6, gap: 0.3 })
+  source = sheet.draw(1, designs.all(1), 1, default_widths)
   rules = svg.parse(source).style_rules()
 
   [sand] = rules[".sand"] else panic("sand has only a fill")

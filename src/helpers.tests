@@ -1,6 +1,19 @@
+// What the tests of several modules share. The formulas here have to stay apart from the code that
+// they check.
 import ./designs { Design }
 import ./lawn { Lawn, Span, Width }
 import ./route { Form }
+import ./svg
+
+// These are the defaults that README.md gives.
+pub const default_widths = Lawn { path_width: 0.6, gap: 0.3 }
+
+// A width that's never too large to stake. With eleven rings, a path and a gap of the largest take
+// a lawn of almost 1,000 m.
+pub type StakableMillimeters = Int where 1 <= it <= 19_230
+
+// A plan and a table of pegs both measure from here.
+pub const center = svg.Point { x: 0.0, y: 0.0 }
 
 // Returns the design that walks its rings in this order.
 pub fn design(order: [Int]) -> Design {
@@ -56,12 +69,18 @@ pub fn expect_lawn_fits(sentence: Str, rings: Int, site: Lawn, shape: Form = :ro
   expect told.shape == shape and needed <= told.millimeters < needed + 100
 }
 
-// Returns what a sheet adds to its sentence on the lawn. A pixel is a 520th of the lawn's true
-// size.
+// A pixel is a 520th of the labyrinth's true size.
+const pixels_across = 520
+
+pub fn meters_per_pixel(lawn_millimeters: i128) -> F64 {
+  F64(lawn_millimeters) / 1000.0 / F64(pixels_across)
+}
+
+// Returns what a sheet adds to its sentence on the lawn.
 pub fn scale_warning(rings: Int, site: Lawn) -> Text {
   var warning = ""
   for (name, width) in [("path", site.path_width), ("grass", site.gap)] {
-    if 520 * i128(width.units) < millimeters_across(rings, site) {
+    if pixels_across * i128(width.units) < millimeters_across(rings, site) {
       warning.add(" Not to scale: the {name} is drawn wider so that it shows.")
     }
   }

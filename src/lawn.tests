@@ -1,4 +1,4 @@
-import ./helpers { expect_lawn_fits }
+import ./helpers { StakableMillimeters, expect_lawn_fits }
 
 const site = Lawn { path_width: 1.25, gap: 0.25 }
 
@@ -89,14 +89,11 @@ test "the square form's amounts are exact, and one that's whole stays" {
   }
 }
 
-// With eleven rings, two of these take a lawn of almost 1,000 m.
-type Millimeters = Int where 1 <= it <= 19_230
-
 test "the amounts are the fewest that are enough, at any widths" (
   rings: RingCount,
   pick: u16,
-  path: Millimeters,
-  gap: Millimeters,
+  path: StakableMillimeters,
+  gap: StakableMillimeters,
 ) {
   design = helpers.any_design(rings, pick)
   expect_square_amounts(design, path, gap)

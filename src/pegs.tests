@@ -2,13 +2,11 @@
 // know nothing of the route that both were made from. Distances are in meters.
 import math { tau }
 import ./designs
-import ./helpers { LawnTold }
+import ./helpers { LawnTold, StakableMillimeters, center, default_widths }
 import ./listing
 import ./ranking
 import ./sheet_rows
 import ./svg
-
-const center = svg.Point { x: 0.0, y: 0.0 }
 
 // A figure is out by at most this much, and a distance between two points by three times as much.
 const rounding = 0.0005001
@@ -94,7 +92,7 @@ fn expect_no_spare_peg(pegs: [Peg]) {
 fn expect_path_drawn(pegs: [Peg], design: Design, form: Form, site: Lawn) {
   rings = design.ring_count()
   drawn = sheet_rows.drawn_alone(design, site).plan(form).only("path.walk").stroke()
-  pixel = F64(helpers.millimeters_across(rings, site)) / 1000.0 / 520.0
+  pixel = helpers.meters_per_pixel(helpers.millimeters_across(rings, site))
 
   // Rounding the plan's points adds up to less than half a pixel.
   slack = 0.5 * pixel + 6.0 * rounding
@@ -136,19 +134,14 @@ fn expect_true_pegs(design: Design, form: Form, site: Lawn) {
 test "the pegs of every design give the path that's drawn, on the lawn that's told" {
   set_time_limit(120s)
   form = each(Form.all)
-  for design in designs.all(each(1..=11)) {
-    expect_true_pegs(design, form, Lawn { path_width: 0.6, gap: 0.3 })
-  }
+  for design in designs.all(each(1..=11)) { expect_true_pegs(design, form, default_widths) }
 }
-
-// With eleven rings, two of these take a lawn of almost 1,000 m.
-type Millimeters = Int where 1 <= it <= 19_230
 
 test "the pegs give the path that's drawn, on the lawn that's told, at any widths" (
   rings: designs.RingCount,
   pick: u16,
-  path: Millimeters,
-  gap: Millimeters,
+  path: StakableMillimeters,
+  gap: StakableMillimeters,
 ) {
   site = Lawn { path_width: Meters.units(path), gap: Meters.units(gap) }
   for form in Form.all {
@@ -159,8 +152,8 @@ test "the pegs give the path that's drawn, on the lawn that's told, at any width
 test "the pegs of each form stand on the lawn that the list gives for it" (
   rings: designs.RingCount,
   pick: u16,
-  path: Millimeters,
-  gap: Millimeters,
+  path: StakableMillimeters,
+  gap: StakableMillimeters,
 ) {
   set_time_limit(120s)
   site = Lawn { path_width: Meters.units(path), gap: Meters.units(gap) }

@@ -201,7 +201,7 @@ test "a sheet is a picture with any number of rings, and the narrowest and wides
   rings = each(1..=11)
   widest: lawn.Width = 9_223_372_036_854_775.807
   site = each(
-    Lawn { path_width: 0.6, gap: 0.3 },
+    helpers.default_widths,
     Lawn { path_width: 0.001, gap: widest },
     Lawn { path_width: widest, gap: 0.001 },
     Lawn { path_width: widest, gap: widest },

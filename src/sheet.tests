@@ -1,8 +1,8 @@
 // These tests read the SVG back, and measure it as a planner with a ruler would.
 import ./designs
-import ./helpers
+import ./helpers { default_widths }
 import ./sheet_rows
-import ./svg { Element, Point, read_number }
+import ./svg { Element, read_number }
 
 // Returns the length of a path, which has to end at (0, 0). Each arc has to set out in the
 // direction that the walker is facing, so none can bulge the wrong way.
@@ -13,17 +13,12 @@ fn measure(path: svg.Stroke) -> F64 {
     heading = segment.final_heading()
   }
 
-  expect path.end() == Point { x: 0.0, y: 0.0 }
+  expect path.end() == helpers.center
   path.length()
 }
 
 // Returns the number of meters that a piece of text begins with.
 fn meters_in(text: Str) -> F64 { read_number(text.cut_text(" m ").0) }
-
-fn meters_across(sheet: Element) -> F64 {
-  note = sheet.only("text.note").text
-  meters_in(note.cut_text("needs a lawn ").1 else panic("the note gives the lawn's size"))
-}
 
 test "the widths and the walking lengths are those of the paths as drawn" {
   set_time_limit(120s)
@@ -35,7 +30,10 @@ test "the widths and the walking lengths are those of the paths as drawn" {
     square = row.square.only("rect.grass")
     expect square.number("x") == -260.0 and square.number("y") == -260.0
     expect square.number("width") == 520.0 and square.number("height") == 520.0
-    meters_per_pixel = meters_across(sheet) / 520.0
+
+    told = helpers.lawn_told(sheet.only("text.note").text)
+    expect told.shape == :round
+    meters_per_pixel = helpers.meters_per_pixel(told.millimeters)
 
     for plan in row.plans() {
       walk = plan.only("path.walk")
@@ -56,7 +54,7 @@ fn expect_true_sizes(design: Design, site: Lawn) {
   sheet = svg.parse(draw(rings, [design], 1, site))
   path = read_number(site.path_width.text())
   gap = read_number(site.gap.text())
-  pixel = F64(helpers.millimeters_across(rings, site)) / 1000.0 / 520.0
+  pixel = helpers.meters_per_pixel(helpers.millimeters_across(rings, site))
   note = sheet.only("text.note").text
   helpers.expect_lawn_fits(note, rings, site)
   expect note.cut_text(" m across.").1 == helpers.scale_warning(rings, site)
@@ -107,8 +105,6 @@ test "the sizes are true for every design on a vast lawn" {
   }
 }
 
-const usual_site = Lawn { path_width: 0.6, gap: 0.3 }
-
 // Returns the stop that each of a chart's points is level with. The chart is 190 pixels high.
 fn stops_charted(trace: Element, center: Int) -> List<Int> {
   points = trace.attribute("points")
@@ -122,7 +118,7 @@ test "each row's rank, order, scores, features, chart and plans are of its own d
   set_time_limit(120s)
   rings = each(1..=11)
   chosen = designs.all(rings)
-  sheet = svg.parse(draw(rings, chosen, 5, usual_site))
+  sheet = svg.parse(draw(rings, chosen, 5, default_widths))
   expect sheet.only("text.title").text.starts_with("Labyrinths of {rings} ring")
 
   rows = sheet_rows.all(sheet)
@@ -142,19 +138,19 @@ test "each row's rank, order, scores, features, chart and plans are of its own d
     expect stops_charted(row.chart().only("polyline.trace"), rings + 1) == design.stops
 
     // The other tests measure each design on a sheet of its own.
-    expect row.plans() == sheet_rows.drawn_alone(design, usual_site).plans()
+    expect row.plans() == sheet_rows.drawn_alone(design, default_widths).plans()
   }
 }
 
 // rhythm.tests works these scores out by hand.
 test "each part of a rhythm is printed beside its own name" {
-  sheet = draw(7, [helpers.design([1, 6, 3, 4, 5, 2, 7])], 1, usual_site)
+  sheet = draw(7, [helpers.design([1, 6, 3, 4, 5, 2, 7])], 1, default_widths)
   expect sheet.contains(">Rhythm 88 of 100<") and sheet.contains(">sway 40, variety 30, echo 18<")
 }
 
 // Only "3 2 1" has all six features, so its description is the longest.
 test "a description's lines stay in their row, and the chart has the center at the top" {
-  sheet = svg.parse(draw(3, [helpers.design([3, 2, 1])], 1, usual_site))
+  sheet = svg.parse(draw(3, [helpers.design([3, 2, 1])], 1, default_widths))
   row = sheet_rows.only(sheet)
   lines = row.lines()
   expect lines.size == 4 + features.Feature.all.size
@@ -166,7 +162,7 @@ test "a description's lines stay in their row, and the chart has the center at t
 }
 
 test "no plan overlaps another, or runs off the sheet" {
-  sheet = svg.parse(draw(7, designs.all(7)[..each(1..=3)], 1, usual_site))
+  sheet = svg.parse(draw(7, designs.all(7)[..each(1..=3)], 1, default_widths))
   (width, height) = (sheet.number("width"), sheet.number("height"))
   expect sheet.attribute("viewBox") == "0 0 {width} {height}"
 

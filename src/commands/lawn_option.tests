@@ -68,13 +68,13 @@ fn expect_as_if_typed(command: Str, rings: Int, span: Span, gap: Width, shape: F
 }
 
 // These keep the search by trial short. lawn.tests has the largest lawn.
-type Tenths = Int where 1 <= it <= 1000
-type Millimeters = Int where 1 <= it <= 2000
+type LawnTenths = Int where 1 <= it <= 1000
+type GapMillimeters = Int where 1 <= it <= 2000
 
 test "a lawn gives what typing its widest path does" (
   rings: RingCount,
-  tenths: Tenths,
-  millimeters: Millimeters,
+  tenths: LawnTenths,
+  millimeters: GapMillimeters,
   required: Feature,
   preferred: Feature,
   rank: Small,

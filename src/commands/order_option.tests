@@ -3,7 +3,6 @@ import server/scenarios { CommandResult, run_command }
 import ../designs { RingCount }
 import ../features
 import ../helpers
-import ../lawn { Lawn }
 import ../main { expect_exact_refusal, expect_no_pegs, expect_table, with_tool }
 import ../pegs
 import ../route { Form }
@@ -19,7 +18,7 @@ test "an order sets the rings, whatever is preferred or agrees with it" with sce
   extra = each("", "--rings 4", "--prefer symmetric", "--require deep-entry --require gentle")
   order = each("3 2 1 4", " 3  2 1 4 ")
   with_tool(() => {
-    stdout = pegs.text(helpers.design([3, 2, 1, 4]), :square, Lawn { path_width: 0.6, gap: 0.3 })
+    stdout = pegs.text(helpers.design([3, 2, 1, 4]), :square, helpers.default_widths)
     expect run_command("stake --order '{order}' --form square {extra}") == CommandResult { stdout }
   })
 }
@@ -37,7 +36,7 @@ test "stakes any design by its order, if it has what's required" (
   lacking = required.filter(feature => not features.has(design, feature))
   with_tool(() => {
     if lacking.is_empty() {
-      stdout = pegs.text(design, form, Lawn { path_width: 0.6, gap: 0.3 })
+      stdout = pegs.text(design, form, helpers.default_widths)
       expect run_command("stake {arguments}") == CommandResult { stdout }
     }
 
