@@ -2,7 +2,7 @@
 import markup
 import math { tau }
 import ./designs { Design, RingCount }
-import ./lawn { Lawn }
+import ./lawn { Widths }
 import ./route { Arc, Form, Piece, Point, Route }
 
 // Every lawn is drawn this many pixels across.
@@ -17,24 +17,24 @@ pub type Strip = path | grass
 
 // Returns the strip that's too thin to draw to scale, if either is. It compares whole numbers, so
 // that a strip of exactly a pixel is never taken for a thinner one.
-pub fn widened_strip(rings: RingCount, site: Lawn) -> Strip? {
+pub fn widened_strip(rings: RingCount, widths: Widths) -> Strip? {
   claim never panics
   claim (result is some(:path))
-    == (520 * site.path_width.units < lawn.millimeters_taken(site, rings))
-  claim (result is some(:grass)) == (520 * site.gap.units < lawn.millimeters_taken(site, rings))
+    == (520 * widths.path_width.units < lawn.millimeters_taken(widths, rings))
+  claim (result is some(:grass)) == (520 * widths.gap.units < lawn.millimeters_taken(widths, rings))
 
-  thinnest = i128(min(site.path_width, site.gap).units)
-  if thinnest * pixels_across >= hairline * site.millimeters_across(rings) { return none }
-  if site.path_width < site.gap { :path } else { :grass }
+  thinnest = i128(min(widths.path_width, widths.gap).units)
+  if thinnest * pixels_across >= hairline * widths.millimeters_across(rings) { return none }
+  if widths.path_width < widths.gap { :path } else { :grass }
 }
 
 pub fn number(value: F64) -> Text { value.to_fixed(2).without_trailing_zeros() }
 
-pub fn draw(design: Design, form: Form, site: Lawn) -> Html {
+pub fn draw(design: Design, form: Form, widths: Widths) -> Html {
   rings = design.ring_count()
   pitch = size / 2.0 / route.radius(rings, 0)
-  width = match widened_strip(rings, site) {
-    none => pitch * site.path_share()
+  width = match widened_strip(rings, widths) {
+    none => pitch * widths.path_share()
     some(:path) => F64(hairline)
     some(:grass) => pitch - F64(hairline)
   }

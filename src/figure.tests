@@ -23,9 +23,9 @@ data Plan {
   pitch: F64,  // a path and a gap
 }
 
-fn Plan.of(design: Design, form: Form, site: Lawn) -> Plan {
+fn Plan.of(design: Design, form: Form, widths: Widths) -> Plan {
   rings = design.ring_count()
-  row = sheet_rows.drawn_alone(design, site)
+  row = sheet_rows.drawn_alone(design, widths)
   group = row.plan(form)
   walk = group.only("path.walk")
   edge = reach(group.children[0], form)
@@ -216,8 +216,8 @@ fn Plan.expect_nothing_else(self) {
   }
 }
 
-fn expect_true_plan(design: Design, form: Form, site: Lawn) {
-  plan = Plan.of(design, form, site)
+fn expect_true_plan(design: Design, form: Form, widths: Widths) {
+  plan = Plan.of(design, form, widths)
   plan.expect_nothing_else()
   expect plan.rings_walked() == design.order()
   plan.expect_clean_corners()
@@ -234,24 +234,24 @@ test "every plan is drawn as its design says, and never touches itself" {
   for design in designs.all(each(1..=11)) { expect_true_plan(design, form, default_widths) }
 }
 
-test "a plan is true for any width and gap" (rings: designs.RingCount, pick: u16, site: Lawn) {
+test "a plan is true for any width and gap" (rings: designs.RingCount, pick: u16, widths: Widths) {
   for form in Form.all {
-    expect_true_plan(helpers.any_design(rings, pick), form, site)
+    expect_true_plan(helpers.any_design(rings, pick), form, widths)
   }
 }
 
 // These once gave a path that filled the whole pitch, and a path with no width at all.
 test "a plan is true when the path or the grass is too thin to draw to scale" {
-  site = each(Lawn { path_width: 5.0, gap: 0.001 }, Lawn { path_width: 0.001, gap: 5.0 })
+  widths = each(Widths { path_width: 5.0, gap: 0.001 }, Widths { path_width: 0.001, gap: 5.0 })
   for design in designs.all(each(1..=7)) + [helpers.design([5, 2, 3, 4, 1, 6, 11, 8, 9, 10, 7])] {
-    for form in Form.all { expect_true_plan(design, form, site) }
+    for form in Form.all { expect_true_plan(design, form, widths) }
   }
 }
 
 // In a browser, the first of these was a slab of sand, and the second a lawn with no path.
 test "a rope between the rings, or for the path, is drawn a whole pixel wide" {
-  site = each(Lawn { path_width: 0.9, gap: 0.01 }, Lawn { path_width: 0.01, gap: 2.0 })
-  plan = Plan.of(helpers.design([3, 2, 1, 4, 7, 6, 5, 8, 11, 10, 9]), each(Form.all), site)
+  widths = each(Widths { path_width: 0.9, gap: 0.01 }, Widths { path_width: 0.01, gap: 2.0 })
+  plan = Plan.of(helpers.design([3, 2, 1, 4, 7, 6, 5, 8, 11, 10, 9]), each(Form.all), widths)
   expect min(plan.width, plan.pitch - plan.width) >= 1.0
 }
 

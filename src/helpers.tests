@@ -1,12 +1,12 @@
 // What the tests of several modules share. The formulas here have to stay apart from the code that
 // they check.
 import ./designs { Design }
-import ./lawn { Lawn, Span, Width }
+import ./lawn { Span, Width, Widths }
 import ./route { Form }
 import ./svg
 
 // These are the defaults that README.md gives.
-pub const default_widths = Lawn { path_width: 0.6, gap: 0.3 }
+pub const default_widths = Widths { path_width: 0.6, gap: 0.3 }
 
 // A width that's never too large to stake. With eleven rings, a path and a gap of the largest take
 // a lawn of almost 1,000 m.
@@ -28,14 +28,14 @@ pub fn any_design(rings: designs.RingCount, pick: u16) -> Design {
 }
 
 // The clearing has a gap and a path around it for each ring, and then a gap and half a path.
-pub fn millimeters_across(rings: Int, site: Lawn) -> i128 {
-  (path, gap) = (i128(site.path_width.units), i128(site.gap.units))
+pub fn millimeters_across(rings: Int, widths: Widths) -> i128 {
+  (path, gap) = (i128(widths.path_width.units), i128(widths.gap.units))
   3 * path + 2 * gap + 2 * rings * (gap + path) + 2 * gap + path
 }
 
 // Widens the path by a centimeter at a time, for as long as the labyrinth fits.
-pub fn widest_by_trial(span: Span, rings: Int, gap: Width) -> Lawn? {
-  var widest: Lawn? = none, next = Lawn { path_width: 0.01, gap }
+pub fn widest_by_trial(span: Span, rings: Int, gap: Width) -> Widths? {
+  var widest: Widths? = none, next = Widths { path_width: 0.01, gap }
   while millimeters_across(rings, next) <= 100 * span.units {
     widest = next
     next.path_width += 0.01
@@ -63,9 +63,9 @@ pub fn lawn_told(text: Str) -> LawnTold {
 }
 
 // The size in a sentence on the lawn has to hold the labyrinth, with less than 0.1 m to spare.
-pub fn expect_lawn_fits(sentence: Str, rings: Int, site: Lawn, shape: Form = :round) {
+pub fn expect_lawn_fits(sentence: Str, rings: Int, widths: Widths, shape: Form = :round) {
   told = lawn_told(sentence)
-  needed = millimeters_across(rings, site)
+  needed = millimeters_across(rings, widths)
   expect told.shape == shape and needed <= told.millimeters < needed + 100
 }
 
@@ -77,10 +77,10 @@ pub fn meters_per_pixel(lawn_millimeters: i128) -> F64 {
 }
 
 // Returns what a sheet adds to its sentence on the lawn.
-pub fn scale_warning(rings: Int, site: Lawn) -> Text {
+pub fn scale_warning(rings: Int, widths: Widths) -> Text {
   var warning = ""
-  for (name, width) in [("path", site.path_width), ("grass", site.gap)] {
-    if pixels_across * i128(width.units) < millimeters_across(rings, site) {
+  for (name, width) in [("path", widths.path_width), ("grass", widths.gap)] {
+    if pixels_across * i128(width.units) < millimeters_across(rings, widths) {
       warning.add(" Not to scale: the {name} is drawn wider so that it shows.")
     }
   }

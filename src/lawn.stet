@@ -11,23 +11,23 @@ pub type Width = Meters where it > 0, "has to be more than 0"
 pub type Span = Decimal(1) where it > 0, "has to be more than 0"
 
 // `gap` is the strip of grass between one ring and the next.
-pub data Lawn { path_width: Width, gap: Width }
+pub data Widths { path_width: Width, gap: Width }
 
 fn meters(width: Width) -> F64 { F64(width.units) / 1000.0 }
 
-pub fn Lawn.pitch(self) -> F64 { meters(@path_width) + meters(@gap) }
+pub fn Widths.pitch(self) -> F64 { meters(@path_width) + meters(@gap) }
 
 // Returns the fraction of a pitch that the path takes up.
-pub fn Lawn.path_share(self) -> F64 { meters(@path_width) / @pitch() }
+pub fn Widths.path_share(self) -> F64 { meters(@path_width) / @pitch() }
 
 // Returns the length of the path's middle line, from the edge of the lawn to the very center.
-pub fn Lawn.walking_length(self, design: Design, form: Form) -> F64 {
+pub fn Widths.walking_length(self, design: Design, form: Form) -> F64 {
   route.of(design, form).length() * @pitch()
 }
 
 // Returns the diameter of the round form, which is also the side of the square one. It's exact for
 // any widths, which neither a float nor an Int would be.
-pub fn Lawn.millimeters_across(self, rings: RingCount) -> i128 {
+pub fn Widths.millimeters_across(self, rings: RingCount) -> i128 {
   2 * route.whole_radius(rings, 0) * (i128(@path_width.units) + @gap.units)
 }
 
@@ -36,8 +36,8 @@ spec fn millimeters_with(path: Int, gap: Int, rings: Int) -> Int {
   (3 * path + 2 * gap) + 2 * rings * (gap + path) + (2 * gap + path)
 }
 
-pub spec fn millimeters_taken(site: Lawn, rings: Int) -> Int {
-  millimeters_with(site.path_width.units, site.gap.units, rings)
+pub spec fn millimeters_taken(widths: Widths, rings: Int) -> Int {
+  millimeters_with(widths.path_width.units, widths.gap.units, rings)
 }
 
 // `path` is in millimeters.
@@ -46,11 +46,11 @@ pub spec fn fits(span: Span, rings: Int, path: Int, gap: Width) -> Bool {
 }
 
 // The path is whole centimeters, and fits, and wouldn't if it were a centimeter wider.
-pub spec fn is_widest(site: Lawn, span: Span, rings: Int) -> Bool {
-  path = site.path_width.units
+pub spec fn is_widest(widths: Widths, span: Span, rings: Int) -> Bool {
+  path = widths.path_width.units
   path % 10 == 0
-    and fits(span, rings, path, site.gap)
-    and not fits(span, rings, path + 10, site.gap)
+    and fits(span, rings, path, widths.gap)
+    and not fits(span, rings, path + 10, widths.gap)
 }
 
 // Returns the width of the widest path that fits, in whole centimeters. It's below 1 if none does.
@@ -67,25 +67,25 @@ pub fn has_room(span: Span, rings: RingCount, gap: Width) -> Bool {
 }
 
 // Returns the widths that fill a lawn, or none if it has no room or a Width can't hold its path.
-pub fn fitted(span: Span, rings: RingCount, gap: Width) -> Lawn? {
+pub fn fitted(span: Span, rings: RingCount, gap: Width) -> Widths? {
   claim never panics
-  claim if result is some(site) { site.gap == gap and is_widest(site, span, rings) }
+  claim if result is some(widths) { widths.gap == gap and is_widest(widths, span, rings) }
   claim (result is none)
     == (not fits(span, rings, 10, gap) or fits(span, rings, 9_223_372_036_854_775_800 + 10, gap))
 
   millimeters = try Int.of(10 * centimeters_that_fit(span, rings, gap))
-  Lawn { path_width: try Width.of(Meters.units(millimeters)), gap }
+  Widths { path_width: try Width.of(Meters.units(millimeters)), gap }
 }
 
 // Returns the size of lawn to ask for, in tenths of a meter.
-fn Lawn.tenths_needed(self, rings: RingCount) -> i128 {
+fn Widths.tenths_needed(self, rings: RingCount) -> i128 {
   claim never panics
   claim millimeters_taken(self, rings) <= 100 * result < millimeters_taken(self, rings) + 100
 
   @millimeters_across(rings).div_round(100, :ceiling) else never
 }
 
-pub fn Lawn.describe(self, rings: RingCount, form: Form) -> Text {
+pub fn Widths.describe(self, rings: RingCount, form: Form) -> Text {
   path = @path_width.text().without_trailing_zeros()
   gap = @gap.text().without_trailing_zeros()
   tenths = @tenths_needed(rings)
@@ -99,14 +99,14 @@ pub fn Lawn.describe(self, rings: RingCount, form: Form) -> Text {
 }
 
 // Returns the diameter of the round clearing, which is also the side of the square one.
-pub fn Lawn.clearing(self) -> Meters { @path_width * 3 + @gap * 2 }
+pub fn Widths.clearing(self) -> Meters { @path_width * 3 + @gap * 2 }
 
 // The surface is in square meters and the edging in meters, each rounded up.
 pub data Amounts { surface: Int, edging: Int }
 
 // This works in millimeters. The square form's sizes are then whole numbers or halves, which a
 // float holds exactly on any lawn that can be staked, so an amount that's whole isn't rounded up.
-pub fn Lawn.amounts(self, design: Design, form: Form) -> Amounts {
+pub fn Widths.amounts(self, design: Design, form: Form) -> Amounts {
   (width, clearing) = (F64(@path_width.units), F64(@clearing().units))
   length = route.of(design, form).length() * F64((@path_width + @gap).units) - clearing / 2.0
   perimeter = match form {

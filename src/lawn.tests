@@ -1,24 +1,24 @@
 import ./helpers { StakableMillimeters, expect_lawn_fits }
 
-const site = Lawn { path_width: 1.25, gap: 0.25 }
+const sample = Widths { path_width: 1.25, gap: 0.25 }
 
 // With one ring, the square route takes 18 steps of 1.5 m: 1 in, 15 around and 2 to the center.
-expect site.walking_length(designs.all(1)[0], :square) == 27.0
+expect sample.walking_length(designs.all(1)[0], :square) == 27.0
 
-expect site.describe(7, :round)
+expect sample.describe(7, :round)
   == "A path 1.25 m wide, with 0.25 m of grass between rings, needs a lawn 27.0 m across."
 
-expect site.describe(7, :square)
+expect sample.describe(7, :square)
   == "A path 1.25 m wide, with 0.25 m of grass between rings, needs a square lawn 27.0 m on each side."
 
-fn expect_both_lawns_fit(rings: RingCount, widths: Lawn) {
+fn expect_both_lawns_fit(rings: RingCount, widths: Widths) {
   for form in Form.all {
     expect_lawn_fits(widths.describe(rings, form), rings, widths, form)
   }
 }
 
-test "the lawn holds the labyrinth, whatever the widths" (rings: RingCount, any_site: Lawn) {
-  expect_both_lawns_fit(rings, any_site)
+test "the lawn holds the labyrinth, whatever the widths" (rings: RingCount, widths: Widths) {
+  expect_both_lawns_fit(rings, widths)
 }
 
 // Each run of gaps meets every way that a size can fall between two tenths. A float can't count the
@@ -27,27 +27,27 @@ test "the lawn holds the labyrinth to the millimeter, up to the widest path" {
   rings = each(1..=11)
   path_width: Width = each(0.001, 0.6, 9_007_199_254_740.993, 9_223_372_036_854_775.807)
   for millimeters in 1..=100 {
-    narrow = Lawn { path_width, gap: Meters.units(millimeters) }
+    narrow = Widths { path_width, gap: Meters.units(millimeters) }
     expect_both_lawns_fit(rings, narrow)
   }
 
-  wide = Lawn { path_width, gap: path_width }
+  wide = Widths { path_width, gap: path_width }
   expect_both_lawns_fit(rings, wide)
 }
 
-expect fitted(15.0, 7, 0.3) == Lawn { path_width: 0.53, gap: 0.3 }
+expect fitted(15.0, 7, 0.3) == Widths { path_width: 0.53, gap: 0.3 }
 
 // An exact fit counts.
-expect fitted(14.0, 5, 0.3) == Lawn { path_width: 0.7, gap: 0.3 }
-expect fitted(14.0, 5, 0.301) == Lawn { path_width: 0.69, gap: 0.301 }
-expect fitted(1.8, 1, 0.29) == Lawn { path_width: 0.01, gap: 0.29 }
+expect fitted(14.0, 5, 0.3) == Widths { path_width: 0.7, gap: 0.3 }
+expect fitted(14.0, 5, 0.301) == Widths { path_width: 0.69, gap: 0.301 }
+expect fitted(1.8, 1, 0.29) == Widths { path_width: 0.01, gap: 0.29 }
 
 // A path of 9 mm would fit.
 expect fitted(1.8, 1, 0.291) is none and not has_room(1.8, 1, 0.291)
 
 // With a tenth more, the path is wider than any Width.
 expect fitted(55_340_232_221_128_656.6, 1, 0.3)
-  == Lawn { path_width: 9_223_372_036_854_775.8, gap: 0.3 }
+  == Widths { path_width: 9_223_372_036_854_775.8, gap: 0.3 }
 
 expect fitted(55_340_232_221_128_656.7, 1, 0.3) is none
 expect has_room(55_340_232_221_128_656.7, 1, 0.3)
@@ -75,7 +75,7 @@ fn square_amounts(rings: Int, path: Int, gap: Int) -> Amounts {
 }
 
 fn expect_square_amounts(design: Design, path: Int, gap: Int) {
-  widths = Lawn { path_width: Meters.units(path), gap: Meters.units(gap) }
+  widths = Widths { path_width: Meters.units(path), gap: Meters.units(gap) }
   expect widths.amounts(design, :square) == square_amounts(design.ring_count(), path, gap)
 }
 
@@ -98,7 +98,7 @@ test "the amounts are the fewest that are enough, at any widths" (
   design = helpers.any_design(rings, pick)
   expect_square_amounts(design, path, gap)
 
-  widths = Lawn { path_width: Meters.units(path), gap: Meters.units(gap) }
+  widths = Widths { path_width: Meters.units(path), gap: Meters.units(gap) }
   (width, radius) = (F64(path) / 1000.0, F64(3 * path + 2 * gap) / 2000.0)
   length = widths.walking_length(design, :round) - radius
   told = widths.amounts(design, :round)

@@ -1,19 +1,19 @@
 // Writes a ranking as a table of plain text.
 import unicode
 import ./features
-import ./lawn { Lawn, length_text }
+import ./lawn { Widths, length_text }
 import ./ranking { Ranking }
 import ./rhythm
 
-pub fn text(ranked: Ranking, site: Lawn) -> Text {
+pub fn text(ranked: Ranking, widths: Widths) -> Text {
   var rows: List<List<Text>> = [["Rank", "Ring order", "Rhythm", "Round", "Square", "Features"]]
   for index, design in ranked.best_first {
     rows.push([
       "{index + 1}",
       "{design}",
       "{rhythm.of(design).total()}",
-      length_text(site.walking_length(design, :round)),
-      length_text(site.walking_length(design, :square)),
+      length_text(widths.walking_length(design, :round)),
+      length_text(widths.walking_length(design, :square)),
       features.of(design).map(feature => feature.label()).join(" "),
     ])
   }
@@ -21,7 +21,7 @@ pub fn text(ranked: Ranking, site: Lawn) -> Text {
   body = unicode.format_table(rows, [:right, :left, :right, :right, :right, :left])
   """
     {summary(ranked)}
-    {site.describe(ranked.rings, :round)}
+    {widths.describe(ranked.rings, :round)}
     The square form needs a square lawn of that size.
 
     {body}

@@ -4,7 +4,7 @@ import io
 import system
 import ./designs { Design, RingCount }
 import ./features { Feature }
-import ./lawn { Lawn, Span, Width }
+import ./lawn { Span, Width, Widths }
 import ./listing
 import ./pegs
 import ./ranking { Ranking, Wishes }
@@ -30,11 +30,11 @@ data Options {
     span is none or width is none, "--lawn can't be used with --width",
     span is not some(size) or lawn.has_room(size, ring_count(rings, command), gap),
     "--lawn is too small for a path of one centimeter",
-    widths(width, span, gap, ring_count(rings, command)) is not none,
+    widths_for(width, span, gap, ring_count(rings, command)) is not none,
     "--lawn is so large that its path would be wider than any --width",
     command is not :stake(_)
-      or (widths(width, span, gap, ring_count(rings, command)) is some(site)
-        and pegs.can_stake(ring_count(rings, command), site)),
+      or (widths_for(width, span, gap, ring_count(rings, command)) is some(widths)
+        and pegs.can_stake(ring_count(rings, command), widths)),
     "the lawn would be over 1,000 m wide, which is too large to stake"
 
 fn ring_count(rings: RingCount?, command: Command) -> RingCount {
@@ -42,9 +42,9 @@ fn ring_count(rings: RingCount?, command: Command) -> RingCount {
   rings else 7
 }
 
-fn widths(width: Width?, span: Span?, gap: Width, rings: RingCount) -> Lawn? {
+fn widths_for(width: Width?, span: Span?, gap: Width, rings: RingCount) -> Widths? {
   if span is some(size) { return lawn.fitted(size, rings, gap) }
-  Lawn { path_width: width else 0.6, gap }
+  Widths { path_width: width else 0.6, gap }
 }
 
 type Command =
@@ -89,10 +89,10 @@ spec fn wishes_in(options: Options) -> Wishes {
 }
 
 // The gap is the one that's given, and the path is too, unless it's the widest that the lawn holds.
-spec fn are_widths_asked_for(site: Lawn, rings: Int, options: Options) -> Bool {
-  if site.gap != options.gap { return false }
-  if options.span is some(size) { return lawn.is_widest(site, size, rings) }
-  site.path_width == (options.width else 0.6)
+spec fn are_widths_asked_for(widths: Widths, rings: Int, options: Options) -> Bool {
+  if widths.gap != options.gap { return false }
+  if options.span is some(size) { return lawn.is_widest(widths, size, rings) }
+  widths.path_width == (options.width else 0.6)
 }
 
 spec fn are_ranks_asked_for(chosen: [Design], best_first: [Design], draw: Draw) -> Bool {
@@ -101,22 +101,22 @@ spec fn are_ranks_asked_for(chosen: [Design], best_first: [Design], draw: Draw) 
 }
 
 // The list is written from the ranking that the command line asks for, with the widths it gives.
-claim before listing.text(ranked, site) {
+claim before listing.text(ranked, widths) {
   any cli.read<Options>(_, _, _, _, _) returned options {
     options.command is :list
       and ranked == ranking.rank(rings_in(options), wishes_in(options))
-      and are_widths_asked_for(site, ranked.rings, options)
+      and are_widths_asked_for(widths, ranked.rings, options)
   }
 }
 
 // So is the sheet, which gets the ranks that were asked for, as far as the ranking goes.
-claim before sheet.draw(rings, chosen, first_rank, site) {
+claim before sheet.draw(rings, chosen, first_rank, widths) {
   any cli.read<Options>(_, _, _, _, _) returned options {
     options.command is :draw(draw)
       and are_ranks_asked_for(chosen, ranking.rank(rings, wishes_in(options)).best_first, draw)
       and rings == rings_in(options)
       and first_rank == draw.from
-      and are_widths_asked_for(site, rings, options)
+      and are_widths_asked_for(widths, rings, options)
   }
 }
 
@@ -136,12 +136,12 @@ spec fn is_picked(design: Design, stake: Stake, options: Options) -> Bool {
 }
 
 // The pegs are for the design that was picked, in the form and with the widths that were asked for.
-claim before pegs.text(design, form, site) {
+claim before pegs.text(design, form, widths) {
   any cli.read<Options>(_, _, _, _, _) returned options {
     options.command is :stake(stake)
       and is_picked(design, stake, options)
       and form == stake.form
-      and are_widths_asked_for(site, design.ring_count(), options)
+      and are_widths_asked_for(widths, design.ring_count(), options)
   }
 }
 
@@ -166,9 +166,9 @@ fn from_rank(ranked: Ranking, rank: Positive) -> [Design] {
   ranked.best_first[rank - 1..]
 }
 
-fn drawing(ranked: Ranking, draw: Draw, site: Lawn) -> Text {
+fn drawing(ranked: Ranking, draw: Draw, widths: Widths) -> Text {
   chosen = from_rank(ranked, draw.from).first_items(draw.top)
-  sheet.draw(ranked.rings, chosen, draw.from, site)
+  sheet.draw(ranked.rings, chosen, draw.from, widths)
 }
 
 fn design_with(order: RingOrder, required: [Feature]) -> Design {
@@ -206,9 +206,9 @@ fn output(options: Options) -> Text {
   }
 
   rings = ring_count(options.rings, options.command)
-  site = widths(options.width, options.span, options.gap, rings) else never
+  widths = widths_for(options.width, options.span, options.gap, rings) else never
   if options.command is :stake(stake) and stake.order is some(order) {
-    return pegs.text(design_with(order, options.required), stake.form, site)
+    return pegs.text(design_with(order, options.required), stake.form, widths)
   }
 
   wishes = Wishes { required: options.required, preferred: options.preferred }
@@ -219,9 +219,9 @@ fn output(options: Options) -> Text {
   }
 
   match options.command {
-    :list => listing.text(ranked, site)
-    :draw(draw) => drawing(ranked, draw, site)
-    :stake(stake) => pegs.text(from_rank(ranked, stake.rank else 1)[0], stake.form, site)
+    :list => listing.text(ranked, widths)
+    :draw(draw) => drawing(ranked, draw, widths)
+    :stake(stake) => pegs.text(from_rank(ranked, stake.rank else 1)[0], stake.form, widths)
   }
 }
 

@@ -63,8 +63,8 @@ fn point_between(from: Peg, to: Peg, fraction: F64) -> svg.Point {
 }
 
 // The tape and the rope agree with where the pegs are, and the rope marks a path of the true width.
-fn expect_true_measures(pegs: [Peg], site: Lawn) {
-  width = svg.read_number(site.path_width.text())
+fn expect_true_measures(pegs: [Peg], widths: Widths) {
+  width = svg.read_number(widths.path_width.text())
   for at, peg in pegs {
     expect (distance(peg.spot, center) - peg.tape).abs() < 3.0 * rounding
     curve = peg.curve else continue
@@ -89,10 +89,10 @@ fn expect_no_spare_peg(pegs: [Peg]) {
 }
 
 // After any distance along the pegs, a walker is where one who followed the plan would be.
-fn expect_path_drawn(pegs: [Peg], design: Design, form: Form, site: Lawn) {
+fn expect_path_drawn(pegs: [Peg], design: Design, form: Form, widths: Widths) {
   rings = design.ring_count()
-  drawn = sheet_rows.drawn_alone(design, site).plan(form).only("path.walk").stroke()
-  pixel = helpers.meters_per_pixel(helpers.millimeters_across(rings, site))
+  drawn = sheet_rows.drawn_alone(design, widths).plan(form).only("path.walk").stroke()
+  pixel = helpers.meters_per_pixel(helpers.millimeters_across(rings, widths))
 
   // Rounding the plan's points adds up to less than half a pixel.
   slack = 0.5 * pixel + 6.0 * rounding
@@ -121,14 +121,14 @@ fn expect_on_lawn(pegs: [Peg], told: LawnTold) {
   }
 }
 
-fn expect_true_pegs(design: Design, form: Form, site: Lawn) {
-  guide = text(design, form, site)
+fn expect_true_pegs(design: Design, form: Form, widths: Widths) {
+  guide = text(design, form, widths)
   (heading, some(rows)) = guide.cut_text("\n\n") else panic("a table follows the heading")
   pegs = read_pegs(rows)
   expect_on_lawn(pegs, helpers.lawn_told(heading))
-  expect_true_measures(pegs, site)
+  expect_true_measures(pegs, widths)
   expect_no_spare_peg(pegs)
-  expect_path_drawn(pegs, design, form, site)
+  expect_path_drawn(pegs, design, form, widths)
 }
 
 test "the pegs of every design give the path that's drawn, on the lawn that's told" {
@@ -143,9 +143,9 @@ test "the pegs give the path that's drawn, on the lawn that's told, at any width
   path: StakableMillimeters,
   gap: StakableMillimeters,
 ) {
-  site = Lawn { path_width: Meters.units(path), gap: Meters.units(gap) }
+  widths = Widths { path_width: Meters.units(path), gap: Meters.units(gap) }
   for form in Form.all {
-    expect_true_pegs(helpers.any_design(rings, pick), form, site)
+    expect_true_pegs(helpers.any_design(rings, pick), form, widths)
   }
 }
 
@@ -156,29 +156,29 @@ test "the pegs of each form stand on the lawn that the list gives for it" (
   gap: StakableMillimeters,
 ) {
   set_time_limit(120s)
-  site = Lawn { path_width: Meters.units(path), gap: Meters.units(gap) }
-  list = listing.text(ranking.rank(rings, ranking.Wishes { required: [], preferred: [] }), site)
+  widths = Widths { path_width: Meters.units(path), gap: Meters.units(gap) }
+  list = listing.text(ranking.rank(rings, ranking.Wishes { required: [], preferred: [] }), widths)
   for form in Form.all {
     var told = helpers.lawn_told(list)
     if list.contains("The {form.name} form needs a square lawn of that size.") {
       told.shape = :square
     }
 
-    expect_on_lawn(read_pegs(table_of(helpers.any_design(rings, pick), form, site)), told)
+    expect_on_lawn(read_pegs(table_of(helpers.any_design(rings, pick), form, widths)), told)
   }
 }
 
 test "the rope marks the true width where a sheet draws a strip wider" {
-  site = each(Lawn { path_width: 5.0, gap: 0.001 }, Lawn { path_width: 0.001, gap: 5.0 })
+  widths = each(Widths { path_width: 5.0, gap: 0.001 }, Widths { path_width: 0.001, gap: 5.0 })
   form = each(Form.all)
-  for design in designs.all(each(1..=7)) { expect_true_pegs(design, form, site) }
+  for design in designs.all(each(1..=7)) { expect_true_pegs(design, form, widths) }
 }
 
 // Pegs are over 0.4 of a pitch apart, so only at these pitches could two be rounded to one spot.
 test "the pegs of every design stay apart at the narrowest widths" {
   set_time_limit(120s)
-  (form, site) = (each(Form.all), Lawn { path_width: 0.001, gap: each(0.001, 0.002) })
+  (form, widths) = (each(Form.all), Widths { path_width: 0.001, gap: each(0.001, 0.002) })
   for design in designs.all(each(1..=11)) {
-    expect_no_spare_peg(read_pegs(table_of(design, form, site)))
+    expect_no_spare_peg(read_pegs(table_of(design, form, widths)))
   }
 }

@@ -1,7 +1,7 @@
 // These tests ask what a browser would show for a sheet. They know nothing of its layout.
 import ./designs { RingCount }
 import ./helpers
-import ./lawn { Lawn }
+import ./lawn { Widths }
 import ./sheet
 import ./svg { Element, Point, read_number }
 
@@ -189,10 +189,10 @@ pub fn expect_picture(page: Element) {
   expect_nothing_covered(page)
 }
 
-test "any sheet is a picture" (rings: RingCount, picks: [u16; 3], rank: u16, site: Lawn) {
+test "any sheet is a picture" (rings: RingCount, picks: [u16; 3], rank: u16, widths: Widths) {
   set_time_limit(120s)
   chosen = picks.map(pick => helpers.any_design(rings, pick))
-  expect_picture(svg.parse(sheet.draw(rings, chosen, 1 + Int(rank) % 1828, site)))
+  expect_picture(svg.parse(sheet.draw(rings, chosen, 1 + Int(rank) % 1828, widths)))
 }
 
 // The widest widths make the longest lines of text.
@@ -200,12 +200,12 @@ test "a sheet is a picture with any number of rings, and the narrowest and wides
   set_time_limit(120s)
   rings = each(1..=11)
   widest: lawn.Width = 9_223_372_036_854_775.807
-  site = each(
+  widths = each(
     helpers.default_widths,
-    Lawn { path_width: 0.001, gap: widest },
-    Lawn { path_width: widest, gap: 0.001 },
-    Lawn { path_width: widest, gap: widest },
+    Widths { path_width: 0.001, gap: widest },
+    Widths { path_width: widest, gap: 0.001 },
+    Widths { path_width: widest, gap: widest },
   )
 
-  expect_picture(svg.parse(sheet.draw(rings, designs.all(rings).first_items(2), 1, site)))
+  expect_picture(svg.parse(sheet.draw(rings, designs.all(rings).first_items(2), 1, widths)))
 }

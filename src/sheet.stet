@@ -4,7 +4,7 @@ import ./chart
 import ./designs { Design, RingCount }
 import ./features
 import ./figure { number }
-import ./lawn { Lawn, length_text }
+import ./lawn { Widths, length_text }
 import ./route { Form }
 import ./rhythm
 
@@ -21,11 +21,11 @@ table column_center(form: Form) -> Int {
 }
 
 // `chosen` is in order of rank, beginning at `first_rank`.
-pub fn draw(rings: RingCount, chosen: [Design], first_rank: Int, site: Lawn) -> Text {
+pub fn draw(rings: RingCount, chosen: [Design], first_rank: Int, widths: Widths) -> Text {
   var rows = List<Html>()
   for index, design in chosen {
     top = heading_height + index * row_height
-    rows.push("<g transform='translate(0 {top})'>\n{row(design, first_rank + index, site)}</g>\n")
+    rows.push("<g transform='translate(0 {top})'>\n{row(design, first_rank + index, widths)}</g>\n")
   }
 
   height = heading_height + chosen.size * row_height
@@ -36,26 +36,26 @@ pub fn draw(rings: RingCount, chosen: [Design], first_rank: Int, site: Lawn) -> 
     {style}
     <rect class="paper" width="{sheet_width}" height="{height}"/>
     <text class="title" x="{margin}" y="72">{title}</text>
-    <text class="note" x="{margin}" y="106">{lawn_note(rings, site)}</text>
+    <text class="note" x="{margin}" y="106">{lawn_note(rings, widths)}</text>
     {rows}</svg>
 
     """
   sheet.xml()
 }
 
-fn lawn_note(rings: RingCount, site: Lawn) -> Text {
+fn lawn_note(rings: RingCount, widths: Widths) -> Text {
   // The round form's words serve for both plans, since each is drawn on a lawn of its own shape.
-  sizes = site.describe(rings, :round)
-  strip = figure.widened_strip(rings, site) else return sizes
+  sizes = widths.describe(rings, :round)
+  strip = figure.widened_strip(rings, widths) else return sizes
   "{sizes} Not to scale: the {strip.name} is drawn wider so that it shows."
 }
 
-fn row(design: Design, rank: Int, site: Lawn) -> Html {
+fn row(design: Design, rank: Int, widths: Widths) -> Html {
   """
     <path class="rule" d="M{margin} 0H{sheet_width - margin}"/>
     <g transform="translate({margin} 0)">{description(design, rank)}</g>
-    {plan(design, :round, site)}
-    {plan(design, :square, site)}
+    {plan(design, :round, widths)}
+    {plan(design, :square, widths)}
     """
 }
 
@@ -76,11 +76,11 @@ fn description(design: Design, rank: Int) -> Html {
     """
 }
 
-fn plan(design: Design, form: Form, site: Lawn) -> Html {
-  length = length_text(site.walking_length(design, form))
+fn plan(design: Design, form: Form, widths: Widths) -> Html {
+  length = length_text(widths.walking_length(design, form))
   """
     <g transform="translate({column_center(form)} 300)">
-    {figure.draw(design, form, site)}
+    {figure.draw(design, form, widths)}
     <text class="caption" y="315">{length} to the center, in {form.name} form</text>
     </g>
     """

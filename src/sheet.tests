@@ -24,7 +24,7 @@ test "the widths and the walking lengths are those of the paths as drawn" {
   set_time_limit(120s)
   rings = each(1..=11)
   for design in designs.all(rings) {
-    sheet = svg.parse(draw(rings, [design], 1, Lawn { path_width: 0.75, gap: 0.25 }))
+    sheet = svg.parse(draw(rings, [design], 1, Widths { path_width: 0.75, gap: 0.25 }))
     row = sheet_rows.only(sheet)
     expect row.round.only("circle.grass").number("r") == 260.0
     square = row.square.only("rect.grass")
@@ -49,15 +49,15 @@ test "the widths and the walking lengths are those of the paths as drawn" {
   }
 }
 
-fn expect_true_sizes(design: Design, site: Lawn) {
+fn expect_true_sizes(design: Design, widths: Widths) {
   rings = design.ring_count()
-  sheet = svg.parse(draw(rings, [design], 1, site))
-  path = read_number(site.path_width.text())
-  gap = read_number(site.gap.text())
-  pixel = helpers.meters_per_pixel(helpers.millimeters_across(rings, site))
+  sheet = svg.parse(draw(rings, [design], 1, widths))
+  path = read_number(widths.path_width.text())
+  gap = read_number(widths.gap.text())
+  pixel = helpers.meters_per_pixel(helpers.millimeters_across(rings, widths))
   note = sheet.only("text.note").text
-  helpers.expect_lawn_fits(note, rings, site)
-  expect note.cut_text(" m across.").1 == helpers.scale_warning(rings, site)
+  helpers.expect_lawn_fits(note, rings, widths)
+  expect note.cut_text(" m across.").1 == helpers.scale_warning(rings, widths)
 
   for plan in sheet_rows.only(sheet).plans() {
     walk = plan.only("path.walk")
@@ -78,8 +78,8 @@ fn expect_true_sizes(design: Design, site: Lawn) {
   }
 }
 
-test "the sizes are true for any width and gap" (rings: RingCount, pick: u16, site: Lawn) {
-  expect_true_sizes(helpers.any_design(rings, pick), site)
+test "the sizes are true for any width and gap" (rings: RingCount, pick: u16, widths: Widths) {
+  expect_true_sizes(helpers.any_design(rings, pick), widths)
 }
 
 // A pitch is 260 / (rings + 2) pixels, so these strips are exactly a pixel wide. At the largest
@@ -91,9 +91,9 @@ test "a strip of one pixel is to scale, and isn't if the other is a millimeter w
   thin: lawn.Width = lawn.Meters.units(scale * (rings + 2))
   thick: lawn.Width = lawn.Meters.units(scale * (260 - (rings + 2)) + extra)
   design = helpers.any_design(rings, 0)
-  for site in [Lawn { path_width: thin, gap: thick }, Lawn { path_width: thick, gap: thin }] {
-    expect draw(rings, [design], 1, site).contains("Not to scale") == (extra > 0)
-    expect_true_sizes(design, site)
+  for widths in [Widths { path_width: thin, gap: thick }, Widths { path_width: thick, gap: thin }] {
+    expect draw(rings, [design], 1, widths).contains("Not to scale") == (extra > 0)
+    expect_true_sizes(design, widths)
   }
 }
 
@@ -101,7 +101,7 @@ test "a strip of one pixel is to scale, and isn't if the other is a millimeter w
 test "the sizes are true for every design on a vast lawn" {
   set_time_limit(120s)
   for design in designs.all(each(1..=11)) {
-    expect_true_sizes(design, Lawn { path_width: 700.0, gap: 300.0 })
+    expect_true_sizes(design, Widths { path_width: 700.0, gap: 300.0 })
   }
 }
 

@@ -1,6 +1,6 @@
 // Finds the parts of a sheet's rows, for the tests that read one back.
 import ./designs { Design }
-import ./lawn { Lawn }
+import ./lawn { Widths }
 import ./route { Form }
 import ./sheet
 import ./svg { Element, Point }
@@ -18,8 +18,8 @@ pub fn all(page: Element) -> List<Row> { page.all("g").map(group => Row.of(group
 pub fn only(page: Element) -> Row { Row.of(page.only("g")) }
 
 // Returns the row that a design has on a sheet of its own.
-pub fn drawn_alone(design: Design, site: Lawn) -> Row {
-  only(svg.parse(sheet.draw(design.ring_count(), [design], 1, site)))
+pub fn drawn_alone(design: Design, widths: Widths) -> Row {
+  only(svg.parse(sheet.draw(design.ring_count(), [design], 1, widths)))
 }
 
 pub fn Row.plan(self, form: Form) -> read Element {

@@ -80,9 +80,9 @@ fn expect_sheet(request: Request, from: Int, top: Int) {
 
   note = page.only("text.note").text
   expect note
-    == request.site.describe(request.rings, :round)
-      + helpers.scale_warning(request.rings, request.site)
-  helpers.expect_lawn_fits(note, request.rings, request.site)
+    == request.widths.describe(request.rings, :round)
+      + helpers.scale_warning(request.rings, request.widths)
+  helpers.expect_lawn_fits(note, request.rings, request.widths)
 
   rows = sheet_rows.all(page)
   expect rows.size == min(top, best_first.size + 1 - from)

@@ -61,10 +61,13 @@ test "tells the lawn that's needed, where the one that's given has 0.1 m to spar
 // The output, the exit code and the reason for any failure are all as if the width had been typed.
 fn expect_as_if_typed(command: Str, rings: Int, span: Span, gap: Width, shape: Form = :round) {
   with_lawn = "{command} --gap {gap} --lawn {span}"
-  site = helpers.widest_by_trial(span, rings, gap) else return expect_refusal(with_lawn, 2, "small")
+  widths =
+    helpers.widest_by_trial(span, rings, gap) else return expect_refusal(with_lawn, 2, "small")
   outcome = run_command(with_lawn)
-  expect outcome == run_command("{command} --gap {gap} --width {site.path_width}")
-  if outcome.exit_code == 0 { helpers.expect_lawn_fits(outcome.stdout, rings, site, shape) }
+  expect outcome == run_command("{command} --gap {gap} --width {widths.path_width}")
+  if outcome.exit_code == 0 {
+    helpers.expect_lawn_fits(outcome.stdout, rings, widths, shape)
+  }
 }
 
 // These keep the search by trial short. lawn.tests has the largest lawn.

@@ -44,8 +44,8 @@ fn expect_list(request: Request) {
   lacking: List<Int> = if allowed < possible { [possible - allowed] } else { [] }
   expect lines[0].words().filter_map(word => word.replace(",", "").to_int())
     == [possible] + lacking + [allowed - best_first.size, best_first.size]
-  expect lines[1] == request.site.describe(request.rings, :round)
-  helpers.expect_lawn_fits(lines[1], request.rings, request.site)
+  expect lines[1] == request.widths.describe(request.rings, :round)
+  helpers.expect_lawn_fits(lines[1], request.rings, request.widths)
   expect lines[2] == "The square form needs a square lawn of that size." and lines[3] == ""
 
   expect lines.size == 5 + best_first.size

@@ -2,7 +2,7 @@
 // from ranking.stet, which it checks.
 import ../designs { Design, RingCount }
 import ../features { Feature }
-import ../lawn { Lawn }
+import ../lawn { Widths }
 import ../rhythm
 import ../route { Form }
 
@@ -19,10 +19,10 @@ pub table word_for(feature: Feature) -> Str {
 pub type Few = List<Feature> where it.size <= 3
 pub type Small = Int where 1 <= it <= 6
 
-pub data Request { rings: RingCount, required: Few, preferred: List<Feature>, site: Lawn }
+pub data Request { rings: RingCount, required: Few, preferred: List<Feature>, widths: Widths }
 
 pub fn Request.arguments(self) -> Text {
-  var words = "--rings {@rings} --width {@site.path_width} --gap {@site.gap}"
+  var words = "--rings {@rings} --width {@widths.path_width} --gap {@widths.gap}"
   for feature in @required { words.add(" --require {word_for(feature)}") }
   for feature in @preferred { words.add(" --prefer {word_for(feature)}") }
   words
@@ -50,7 +50,7 @@ pub fn Request.best_first(self) -> List<Design> {
 }
 
 pub fn Request.length(self, design: Design, form: Form) -> Text {
-  "{@site.walking_length(design, form).to_fixed(1)} m"
+  "{@widths.walking_length(design, form).to_fixed(1)} m"
 }
 
 // These have the longest rankings.
@@ -60,6 +60,6 @@ pub fn eleven_ring_requests() -> List<Request> {
     rings: 11,
     required,
     preferred: [:early_center, :symmetric, :early_center],
-    site: Lawn { path_width: 0.9, gap: 0.15 },
+    widths: Widths { path_width: 0.9, gap: 0.15 },
   })
 }

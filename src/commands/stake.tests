@@ -1,7 +1,7 @@
 // The `stake` command, for a design that's picked by its rank.
 import server/scenarios { CommandResult, run_command }
 import ../helpers
-import ../lawn { Lawn }
+import ../lawn { Widths }
 import ../main { expect_no_pegs, expect_table, with_tool }
 import ../pegs
 import ../route { Form }
@@ -53,12 +53,12 @@ test "stakes a lawn of 1,000 m and no more, though a larger one is listed and dr
 fn expect_pegs(request: Request, rank: Int, form: Form) {
   best_first = request.best_first()
   arguments = "{request.arguments()} --rank {rank} --form {form.name}"
-  if helpers.millimeters_across(request.rings, request.site) > 1_000_000 {
+  if helpers.millimeters_across(request.rings, request.widths) > 1_000_000 {
     expect_no_pegs(arguments, 2, "over 1,000 m")
   } else if best_first.size < rank {
     expect_no_pegs(arguments, 1, "no design")
   } else {
-    stdout = pegs.text(best_first[rank - 1], form, request.site)
+    stdout = pegs.text(best_first[rank - 1], form, request.widths)
     expect run_command("stake {arguments}") == CommandResult { stdout }
   }
 }
@@ -69,6 +69,6 @@ test "stakes what a simple model does" (request: Request, rank: Small, form: For
     expect_pegs(request, rank, form)
 
     // Generated widths are often too large to stake.
-    expect_pegs(Request { ..request, site: Lawn { path_width: 0.9, gap: 0.15 } }, rank, form)
+    expect_pegs(Request { ..request, widths: Widths { path_width: 0.9, gap: 0.15 } }, rank, form)
   })
 }
