@@ -1,5 +1,4 @@
 // Turns a route's pitches into meters.
-import math { pi }
 import ./designs { Design, RingCount }
 import ./route { Form }
 
@@ -78,49 +77,12 @@ pub fn fitted(span: Span, rings: RingCount, gap: Width) -> Widths? {
 }
 
 // Returns the size of lawn to ask for, in tenths of a meter.
-fn Widths.tenths_needed(self, rings: RingCount) -> i128 {
+pub fn Widths.tenths_needed(self, rings: RingCount) -> i128 {
   claim never panics
   claim millimeters_taken(self, rings) <= 100 * result < millimeters_taken(self, rings) + 100
 
   @millimeters_across(rings).div_round(100, :ceiling) else never
 }
 
-pub fn Widths.describe(self, rings: RingCount, form: Form) -> Text {
-  path = @path_width.text().without_trailing_zeros()
-  gap = @gap.text().without_trailing_zeros()
-  tenths = @tenths_needed(rings)
-  size = "{tenths / 10}.{tenths % 10} m"
-  needed = match form {
-    :round => "a lawn {size} across"
-    :square => "a square lawn {size} on each side"
-  }
-
-  "A path {path} m wide, with {gap} m of grass between rings, needs {needed}."
-}
-
 // Returns the diameter of the round clearing, which is also the side of the square one.
 pub fn Widths.clearing(self) -> Meters { @path_width * 3 + @gap * 2 }
-
-// The surface is in square meters and the edging in meters, each rounded up.
-pub data Amounts { surface: Int, edging: Int }
-
-// This works in millimeters. The square form's sizes are then whole numbers or halves, which a
-// float holds exactly on any lawn that can be staked, so an amount that's whole isn't rounded up.
-pub fn Widths.amounts(self, design: Design, form: Form) -> Amounts {
-  (width, clearing) = (F64(@path_width.units), F64(@clearing().units))
-  length = route.of(design, form).length() * F64((@path_width + @gap).units) - clearing / 2.0
-  perimeter = match form {
-    :round => pi * clearing
-    :square => 4.0 * clearing
-  }
-
-  area = perimeter * clearing / 4.0  // This is true of both a circle and a square.
-  Amounts {
-    surface: rounded_up((length * width + area) / 1_000_000.0),
-    edging: rounded_up((2.0 * length + perimeter - width) / 1000.0),
-  }
-}
-
-fn rounded_up(amount: F64) -> Int { amount.ceil().to_int() else panic("the lawn can be staked") }
-
-pub fn length_text(length: F64) -> Text { "{length.to_fixed(1)} m" }

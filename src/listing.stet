@@ -1,9 +1,10 @@
 // Writes a ranking as a table of plain text.
 import unicode
 import ./features
-import ./lawn { Widths, length_text }
+import ./lawn { Widths }
 import ./ranking { Ranking }
 import ./rhythm
+import ./wording { length_text }
 
 pub fn text(ranked: Ranking, widths: Widths) -> Text {
   var rows: List<List<Text>> = [["Rank", "Ring order", "Rhythm", "Round", "Square", "Features"]]
@@ -21,8 +22,8 @@ pub fn text(ranked: Ranking, widths: Widths) -> Text {
   body = unicode.format_table(rows, [:right, :left, :right, :right, :right, :left])
   """
     {summary(ranked)}
-    {widths.describe(ranked.rings, :round)}
-    The square form needs a square lawn of that size.
+    {wording.lawn_for_both_forms(ranked.rings, widths)}
+    {wording.square_form_note}
 
     {body}
     """

@@ -2,7 +2,9 @@
 import unicode
 import ./designs { Design, RingCount }
 import ./lawn { Meters, Widths }
+import ./materials
 import ./route { Form, Piece, Point }
+import ./wording
 
 const max_meters_across = 1000
 
@@ -17,10 +19,10 @@ pub fn text(design: Design, form: Form, widths: Widths) -> Text {
   proved require can_stake(design.ring_count(), widths)
 
   clearing = widths.clearing().text().without_trailing_zeros()
-  amounts = widths.amounts(design, form)
+  amounts = materials.amounts(design, form, widths)
   """
     Ring order {design}, in {form.name} form.
-    {widths.describe(design.ring_count(), form)}
+    {wording.lawn_for_form(design.ring_count(), widths, form)}
     The clearing is {clearing} m across. It all takes {amounts.surface} sq m of surface and {amounts.edging} m of edging.
 
     {table_of(design, form, widths)}

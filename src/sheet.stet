@@ -4,9 +4,10 @@ import ./chart
 import ./designs { Design, RingCount }
 import ./features
 import ./figure { number }
-import ./lawn { Widths, length_text }
+import ./lawn { Widths }
 import ./route { Form }
 import ./rhythm
+import ./wording { length_text }
 
 const style: Html = embed "sheet.html"
 
@@ -44,8 +45,7 @@ pub fn draw(rings: RingCount, chosen: [Design], first_rank: Int, widths: Widths)
 }
 
 fn lawn_note(rings: RingCount, widths: Widths) -> Text {
-  // The round form's words serve for both plans, since each is drawn on a lawn of its own shape.
-  sizes = widths.describe(rings, :round)
+  sizes = wording.lawn_for_both_forms(rings, widths)
   strip = figure.widened_strip(rings, widths) else return sizes
   "{sizes} Not to scale: the {strip.name} is drawn wider so that it shows."
 }

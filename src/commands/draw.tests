@@ -5,6 +5,7 @@ import ../main { expect_refusal, with_tool }
 import ../picture
 import ../sheet_rows
 import ../svg
+import ../wording
 import ./model { Request, Small }
 
 fn sheet_drawn(arguments: Str) -> svg.Element { svg.parse(run_command("draw {arguments}").stdout) }
@@ -80,7 +81,7 @@ fn expect_sheet(request: Request, from: Int, top: Int) {
 
   note = page.only("text.note").text
   expect note
-    == request.widths.describe(request.rings, :round)
+    == wording.lawn_for_both_forms(request.rings, request.widths)
       + helpers.scale_warning(request.rings, request.widths)
   helpers.expect_lawn_fits(note, request.rings, request.widths)
 

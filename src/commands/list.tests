@@ -5,6 +5,7 @@ import ../features { Feature }
 import ../helpers
 import ../main { expect_exact_refusal, expect_refusal, expect_table, with_tool }
 import ../rhythm
+import ../wording
 import ./model { Request, word_for }
 
 test "lists the designs, best first" with scenarios {
@@ -44,7 +45,7 @@ fn expect_list(request: Request) {
   lacking: List<Int> = if allowed < possible { [possible - allowed] } else { [] }
   expect lines[0].words().filter_map(word => word.replace(",", "").to_int())
     == [possible] + lacking + [allowed - best_first.size, best_first.size]
-  expect lines[1] == request.widths.describe(request.rings, :round)
+  expect lines[1] == wording.lawn_for_both_forms(request.rings, request.widths)
   helpers.expect_lawn_fits(lines[1], request.rings, request.widths)
   expect lines[2] == "The square form needs a square lawn of that size." and lines[3] == ""
 
