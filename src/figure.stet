@@ -2,8 +2,9 @@
 import markup
 import math { tau }
 import ./designs { Design, RingCount }
-import ./lawn { Widths }
+import ./lawn
 import ./route { Arc, Form, Piece, Point, Route }
+import ./widths { Widths }
 
 // Every lawn is drawn this many pixels across.
 const pixels_across = 520

@@ -1,9 +1,10 @@
 // What the tests of several modules share. The formulas here have to stay apart from the code that
 // they check.
 import ./designs { Design }
-import ./lawn { Span, Width, Widths }
+import ./lawn { Span }
 import ./route { Form }
 import ./svg
+import ./widths { Width, Widths }
 
 // These are the defaults that README.md gives.
 pub const default_widths = Widths { path_width: 0.6, gap: 0.3 }

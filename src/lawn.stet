@@ -1,34 +1,10 @@
-// Turns a route's pitches into meters.
-import ./designs { Design, RingCount }
-import ./route { Form }
-
-pub type Meters = Decimal(3)
-
-pub type Width = Meters where it > 0, "has to be more than 0"
+// How large a lawn a labyrinth needs, and how wide a path fits on the planner's lawn.
+import ./designs { RingCount }
+import ./route
+import ./widths { Meters, Width, Widths }
 
 // How far across the planner's own lawn is, in meters.
 pub type Span = Decimal(1) where it > 0, "has to be more than 0"
-
-// `gap` is the strip of grass between one ring and the next.
-pub data Widths { path_width: Width, gap: Width }
-
-fn meters(width: Width) -> F64 { F64(width.units) / 1000.0 }
-
-pub fn Widths.pitch(self) -> F64 { meters(@path_width) + meters(@gap) }
-
-// Returns the fraction of a pitch that the path takes up.
-pub fn Widths.path_share(self) -> F64 { meters(@path_width) / @pitch() }
-
-// Returns the length of the path's middle line, from the edge of the lawn to the very center.
-pub fn Widths.walking_length(self, design: Design, form: Form) -> F64 {
-  route.of(design, form).length() * @pitch()
-}
-
-// Returns the diameter of the round form, which is also the side of the square one. It's exact for
-// any widths, which neither a float nor an Int would be.
-pub fn Widths.millimeters_across(self, rings: RingCount) -> i128 {
-  2 * route.whole_radius(rings, 0) * (i128(@path_width.units) + @gap.units)
-}
 
 // The clearing, a gap and a path on each side for each ring, and then a gap and half a path.
 spec fn millimeters_with(path: Int, gap: Int, rings: Int) -> Int {
@@ -37,6 +13,14 @@ spec fn millimeters_with(path: Int, gap: Int, rings: Int) -> Int {
 
 pub spec fn millimeters_taken(widths: Widths, rings: Int) -> Int {
   millimeters_with(widths.path_width.units, widths.gap.units, rings)
+}
+
+// Returns the size of lawn to ask for, in tenths of a meter.
+pub fn tenths_needed(rings: RingCount, widths: Widths) -> i128 {
+  claim never panics
+  claim millimeters_taken(widths, rings) <= 100 * result < millimeters_taken(widths, rings) + 100
+
+  widths.millimeters_across(rings).div_round(100, :ceiling) else never
 }
 
 // `path` is in millimeters.
@@ -65,24 +49,17 @@ pub fn has_room(span: Span, rings: RingCount, gap: Width) -> Bool {
   centimeters_that_fit(span, rings, gap) >= 1
 }
 
+// A Width counts its millimeters in an Int, so this is the widest path of whole centimeters that
+// it can hold.
+const max_path_millimeters = Int.max_value() / 10 * 10
+
 // Returns the widths that fill a lawn, or none if it has no room or a Width can't hold its path.
 pub fn fitted(span: Span, rings: RingCount, gap: Width) -> Widths? {
   claim never panics
   claim if result is some(widths) { widths.gap == gap and is_widest(widths, span, rings) }
   claim (result is none)
-    == (not fits(span, rings, 10, gap) or fits(span, rings, 9_223_372_036_854_775_800 + 10, gap))
+    == (not fits(span, rings, 10, gap) or fits(span, rings, max_path_millimeters + 10, gap))
 
   millimeters = try Int.of(10 * centimeters_that_fit(span, rings, gap))
   Widths { path_width: try Width.of(Meters.units(millimeters)), gap }
 }
-
-// Returns the size of lawn to ask for, in tenths of a meter.
-pub fn Widths.tenths_needed(self, rings: RingCount) -> i128 {
-  claim never panics
-  claim millimeters_taken(self, rings) <= 100 * result < millimeters_taken(self, rings) + 100
-
-  @millimeters_across(rings).div_round(100, :ceiling) else never
-}
-
-// Returns the diameter of the round clearing, which is also the side of the square one.
-pub fn Widths.clearing(self) -> Meters { @path_width * 3 + @gap * 2 }

@@ -1,9 +1,9 @@
 // Writes a ranking as a table of plain text.
 import unicode
 import ./features
-import ./lawn { Widths }
 import ./ranking { Ranking }
 import ./rhythm
+import ./widths { Widths }
 import ./wording { length_text }
 
 pub fn text(ranked: Ranking, widths: Widths) -> Text {

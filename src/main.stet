@@ -4,13 +4,14 @@ import io
 import system
 import ./designs { Design, RingCount }
 import ./features { Feature }
-import ./lawn { Span, Width, Widths }
+import ./lawn { Span }
 import ./listing
 import ./pegs
 import ./ranking { Ranking, Wishes }
 import ./ring_order { RingOrder }
 import ./route { Form }
 import ./sheet
+import ./widths { Width, Widths }
 
 // Finds the labyrinths that can be laid out on a lawn, and ranks them by their walking rhythm.
 data Options {

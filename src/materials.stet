@@ -1,8 +1,8 @@
 // Counts the surface and the edging that a labyrinth takes.
 import math { pi }
 import ./designs { Design }
-import ./lawn { Widths }
 import ./route { Form }
+import ./widths { Widths }
 
 // The surface is in square meters and the edging in meters, each rounded up.
 pub data Amounts { surface: Int, edging: Int }

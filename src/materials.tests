@@ -1,6 +1,6 @@
 import ./designs { RingCount }
 import ./helpers { StakableMillimeters }
-import ./lawn { Meters }
+import ./widths { Meters }
 
 // The square route takes a step for each cell around the clearing, and two more to the center.
 // These sizes are doubled, to keep half of the clearing whole.

@@ -1,9 +1,10 @@
 // Says where to put the pegs that set a design out on the lawn.
 import unicode
 import ./designs { Design, RingCount }
-import ./lawn { Meters, Widths }
+import ./lawn
 import ./materials
 import ./route { Form, Piece, Point }
+import ./widths { Meters, Widths }
 import ./wording
 
 const max_meters_across = 1000

@@ -1,9 +1,9 @@
 // These tests ask what a browser would show for a sheet. They know nothing of its layout.
 import ./designs { RingCount }
 import ./helpers
-import ./lawn { Widths }
 import ./sheet
 import ./svg { Element, Point, read_number }
+import ./widths { Width, Widths }
 
 // Any other element or attribute might hide, clip or move what's drawn, or leave SVG's namespace.
 table attributes_allowed(element: Str) -> Str? {
@@ -199,7 +199,7 @@ test "any sheet is a picture" (rings: RingCount, picks: [u16; 3], rank: u16, wid
 test "a sheet is a picture with any number of rings, and the narrowest and widest widths" {
   set_time_limit(120s)
   rings = each(1..=11)
-  widest: lawn.Width = 9_223_372_036_854_775.807
+  widest: Width = 9_223_372_036_854_775.807
   widths = each(
     helpers.default_widths,
     Widths { path_width: 0.001, gap: widest },

@@ -4,9 +4,9 @@ import ./chart
 import ./designs { Design, RingCount }
 import ./features
 import ./figure { number }
-import ./lawn { Widths }
 import ./route { Form }
 import ./rhythm
+import ./widths { Widths }
 import ./wording { length_text }
 
 const style: Html = embed "sheet.html"

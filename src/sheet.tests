@@ -3,6 +3,7 @@ import ./designs
 import ./helpers { default_widths }
 import ./sheet_rows
 import ./svg { Element, read_number }
+import ./widths { Meters, Width }
 
 // Returns the length of a path, which has to end at (0, 0). Each arc has to set out in the
 // direction that the walker is facing, so none can bulge the wrong way.
@@ -88,8 +89,8 @@ test "a strip of one pixel is to scale, and isn't if the other is a millimeter w
   rings = each(1..=11)
   scale = each(1, 7, 10_000_000_000_000_001)
   extra = each(-1, 0, 1)
-  thin: lawn.Width = lawn.Meters.units(scale * (rings + 2))
-  thick: lawn.Width = lawn.Meters.units(scale * (260 - (rings + 2)) + extra)
+  thin: Width = Meters.units(scale * (rings + 2))
+  thick: Width = Meters.units(scale * (260 - (rings + 2)) + extra)
   design = helpers.any_design(rings, 0)
   for widths in [Widths { path_width: thin, gap: thick }, Widths { path_width: thick, gap: thin }] {
     expect draw(rings, [design], 1, widths).contains("Not to scale") == (extra > 0)

@@ -1,9 +1,9 @@
 // Finds the parts of a sheet's rows, for the tests that read one back.
 import ./designs { Design }
-import ./lawn { Widths }
 import ./route { Form }
 import ./sheet
 import ./svg { Element, Point }
+import ./widths { Widths }
 
 // `offset` is where the row begins on its sheet.
 pub data Row { offset: Point, description: Element, round: Element, square: Element }

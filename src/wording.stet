@@ -1,8 +1,9 @@
 // Puts sizes into words, for the list, the sheet and the pegs. All that they say of the lawn's size
 // and shape is here.
 import ./designs { RingCount }
-import ./lawn { Widths }
+import ./lawn
 import ./route { Form }
+import ./widths { Widths }
 
 // Returns the sentence for a table of pegs, which is of one form.
 pub fn lawn_for_form(rings: RingCount, widths: Widths, form: Form) -> Text {
@@ -27,7 +28,7 @@ fn needs(widths: Widths, lawn_needed: Str) -> Text {
 }
 
 fn lawn_size(rings: RingCount, widths: Widths) -> Text {
-  tenths = widths.tenths_needed(rings)
+  tenths = lawn.tenths_needed(rings, widths)
   "{tenths / 10}.{tenths % 10} m"
 }
 

@@ -1,5 +1,5 @@
 import ./helpers { expect_lawn_fits }
-import ./lawn { Meters, Width }
+import ./widths { Meters, Width }
 
 const sample = Widths { path_width: 1.25, gap: 0.25 }
 

@@ -3,9 +3,10 @@ import server/scenarios { run_command }
 import ../designs { RingCount }
 import ../features { Feature }
 import ../helpers
-import ../lawn { Span, Width }
+import ../lawn { Span }
 import ../main { expect_no_pegs, expect_refusal, expect_table, with_tool }
 import ../route { Form }
+import ../widths { Width }
 import ./draw { note_drawn }
 import ./model { Small, word_for }
 

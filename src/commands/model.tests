@@ -2,9 +2,9 @@
 // from ranking.stet, which it checks.
 import ../designs { Design, RingCount }
 import ../features { Feature }
-import ../lawn { Widths }
 import ../rhythm
 import ../route { Form }
+import ../widths { Widths }
 
 pub table word_for(feature: Feature) -> Str {
   :early_center => "early-center"

@@ -1,10 +1,10 @@
 // The `stake` command, for a design that's picked by its rank.
 import server/scenarios { CommandResult, run_command }
 import ../helpers
-import ../lawn { Widths }
 import ../main { expect_no_pegs, expect_table, with_tool }
 import ../pegs
 import ../route { Form }
+import ../widths { Widths }
 import ./model { Request, Small }
 
 test "stakes out one ring" with scenarios {
