@@ -1,0 +1,79 @@
+// The commands and their options. The comments beside them are the text of --help.
+import cli
+import ./designs { RingCount }
+import ./features { Feature }
+import ./lawn { Span }
+import ./pegs
+import ./ring_order { RingOrder }
+import ./route { Form }
+import ./widths { Width, Widths }
+
+// Finds the labyrinths that can be laid out on a lawn, and ranks them by their walking rhythm.
+pub data Options {
+  rings: RingCount?,  // how many rings, from 1 to 11 (7 by default)
+  width: Width?,      // how wide the path is, in meters (0.600 by default)
+  // use the widest path that fits a lawn of this size, to 0.1 m.
+  // The size is the round form's diameter, and the square form's side,
+  // so the square form needs a square lawn
+  span: Span?,
+  gap: Width = 0.3,          // how wide the grass between rings is, in meters
+  required: List<Feature>,   // leave out the designs that lack this feature
+  preferred: List<Feature>,  // rank the designs that have this feature first
+  out: cli.File?,            // save to this file, and don't print
+  command: Command,
+}
+  where rings is none or rings == ring_count(rings, command), "--rings disagrees with --order",
+    span is none or width is none, "--lawn can't be used with --width",
+    span is not some(size) or lawn.has_room(size, ring_count(rings, command), gap),
+    "--lawn is too small for a path of one centimeter",
+    widths_for(width, span, gap, ring_count(rings, command)) is not none,
+    "--lawn is so large that its path would be wider than any --width",
+    command is not :stake(_)
+      or (widths_for(width, span, gap, ring_count(rings, command)) is some(widths)
+        and pegs.can_stake(ring_count(rings, command), widths)),
+    "the lawn would be over 1,000 m wide, which is too large to stake"
+
+pub Options is cli.Cli {
+  rings as "-r --rings N",
+  width as "-w --width METERS",
+  span as "--lawn METERS",
+  gap as "--gap METERS",
+  required as "--require",
+  preferred as "--prefer",
+  out as "-o --out FILE",
+  command as "COMMAND"
+}
+
+pub type Command =
+  | list          // list the designs, best first
+  | draw(Draw)    // draw the best designs as SVG, in round and square forms
+  | stake(Stake)  // say where the pegs go for one design, and what materials it takes
+
+pub type Positive = Int where it >= 1, "has to be at least 1"
+
+pub data Draw {
+  top: Positive = 3,   // how many designs to draw
+  from: Positive = 1,  // the rank of the first design to draw
+}
+
+pub Draw is cli.Cli { top as "-n --top N", from as "--from RANK" }
+
+pub data Stake {
+  form: Form = :round,  // the shape to set out
+  rank: Positive?,      // pick the design that's listed at this rank (1 by default)
+  order: RingOrder?,    // pick the design with this ring order, such as "3 2 1 4"
+} where rank is none or order is none, "--order can't be used with --rank"
+
+pub Stake is cli.Cli {
+  form as "--form", rank as "--rank N", order as "--order RINGS"
+}
+
+pub fn ring_count(rings: RingCount?, command: Command) -> RingCount {
+  if command is :stake(stake) and stake.order is some(order) { return order.rings.size }
+  rings else 7
+}
+
+pub fn widths_for(width: Width?, span: Span?, gap: Width, rings: RingCount) -> Widths? {
+  if span is some(size) { return lawn.fitted(size, rings, gap) }
+  Widths { path_width: width else 0.6, gap }
+}
