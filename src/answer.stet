@@ -1,43 +1,54 @@
 // Works out the answer to a command line.
 import ./asked
-import ./designs { Design }
+import ./designs { Design, RingCount }
 import ./features { Feature }
 import ./listing
-import ./options { Draw, Options, Positive, ring_count, widths_for }
+import ./options { Options, Positive, Refusal, Stake }
 import ./pegs
 import ./ranking { Ranking, Wishes }
 import ./ring_order { RingOrder }
 import ./sheet
-import ./widths { Widths }
 
 pub data NothingToShow { message: Text }
 
+// Returns what's to be printed or saved. A Refusal comes before NothingToShow.
 pub fn text(options: Options) -> Text {
-  claim fails == asked.has_nothing_to_show(options)
+  claim (fails Refusal { .. }) == not asked.is_accepted(options)
+  claim if asked.is_accepted(options) { fails == asked.has_nothing_to_show(options) }
   claim if succeeds {
     (any listing.text(_, _) returned list { result == list })
       or (any sheet.draw(_, _, _, _) returned svg { result == svg })
       or any pegs.text(_, _, _) returned guide { result == guide }
   }
 
-  rings = ring_count(options.rings, options.command)
-  widths = widths_for(options.width, options.span, options.gap, rings) else never
-  if options.command is :stake(stake) and stake.order is some(order) {
-    return pegs.text(design_with(order, options.required), stake.form, widths)
-  }
-
+  rings = options.ring_count()
+  widths = options.widths(rings)
   wishes = Wishes { required: options.required, preferred: options.preferred }
+  match options.command {
+    :list => listing.text(ranking_to_show(rings, wishes), widths)
+    :draw(draw) => {
+      ranked = ranking_to_show(rings, wishes)
+      sheet.draw(rings, from_rank(ranked, draw.from).first_items(draw.top), draw.from, widths)
+    }
+    :stake(stake) => {
+      if not pegs.can_stake(rings, widths) {
+        fail Refusal { reason: "the lawn would be over 1,000 m wide, which is too large to stake" }
+      }
+
+      pegs.text(design_to_stake(stake, rings, wishes), stake.form, widths)
+    }
+  }
+}
+
+// Returns a ranking that has at least one design.
+fn ranking_to_show(rings: RingCount, wishes: Wishes) -> Ranking {
   ranked = ranking.rank(rings, wishes)
   if ranked.best_first.is_empty() {
-    count = ranked.rings.with_noun("ring", "rings")
+    count = rings.with_noun("ring", "rings")
     fail NothingToShow { message: "no design with {count} has all the required features" }
   }
 
-  match options.command {
-    :list => listing.text(ranked, widths)
-    :draw(draw) => drawing(ranked, draw, widths)
-    :stake(stake) => pegs.text(from_rank(ranked, stake.rank else 1)[0], stake.form, widths)
-  }
+  ranked
 }
 
 // Returns the designs from this rank on, of which there's at least one.
@@ -50,9 +61,10 @@ fn from_rank(ranked: Ranking, rank: Positive) -> [Design] {
   ranked.best_first[rank - 1..]
 }
 
-fn drawing(ranked: Ranking, draw: Draw, widths: Widths) -> Text {
-  chosen = from_rank(ranked, draw.from).first_items(draw.top)
-  sheet.draw(ranked.rings, chosen, draw.from, widths)
+fn design_to_stake(stake: Stake, rings: RingCount, wishes: Wishes) -> Design {
+  if stake.order is some(order) { return design_with(order, wishes.required) }
+  ranked = ranking_to_show(rings, wishes)
+  from_rank(ranked, stake.rank else 1)[0]
 }
 
 fn design_with(order: RingOrder, required: [Feature]) -> Design {

@@ -21,6 +21,22 @@ pub spec fn are_widths_asked_for(widths: Widths, rings: Int, options: Options) -
   widths.path_width == (options.width else 0.6)
 }
 
+spec fn rings_walked(options: Options) -> Int {
+  if options.command is :stake(stake) and stake.order is some(order) { return order.rings.size }
+  rings_in(options)
+}
+
+// No two options clash, and there are widths that do what's asked, and can be staked if need be.
+pub spec fn is_accepted(options: Options) -> Bool {
+  rings = rings_walked(options)
+  (options.rings is none or options.rings == rings)
+    and (options.span is none or options.width is none)
+    and any widths: Widths {
+      are_widths_asked_for(widths, rings, options)
+        and (options.command is not :stake(_) or lawn.millimeters_taken(widths, rings) <= 1_000_000)
+    }
+}
+
 pub spec fn are_ranks_asked_for(chosen: [Design], best_first: [Design], draw: Draw) -> Bool {
   chosen.size == min(draw.top, best_first.size - draw.from + 1)
     and every row in 0..chosen.size { best_first.get(draw.from + row - 1) == chosen[row] }

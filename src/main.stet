@@ -3,25 +3,29 @@
 import cli
 import io
 import system
-import ./answer
+import ./answer { NothingToShow }
 import ./asked {
-  are_ranks_asked_for, are_widths_asked_for, has_nothing_to_show, is_picked, rings_in, wishes_in,
+  are_ranks_asked_for, are_widths_asked_for, has_nothing_to_show, is_accepted, is_picked, rings_in,
+  wishes_in,
 }
 import ./features
 import ./listing
-import ./options { Options }
+import ./options { Options, Refusal }
 import ./pegs
 import ./ranking
 import ./sheet
 
 fn main() -> u8 {
   claim every cli.read<Options>(_, _, _, _, _) returned options {
-    (result == 1) == has_nothing_to_show(options)
+    (result == 1) == (is_accepted(options) and has_nothing_to_show(options))
+      and (result == 2) == not is_accepted(options)
   }
 
   // An earlier plan is never replaced with nothing.
   claim before io.save_or_print(_, _) {
-    any cli.read<Options>(_, _, _, _, _) returned options { not has_nothing_to_show(options) }
+    any cli.read<Options>(_, _, _, _, _) returned options {
+      is_accepted(options) and not has_nothing_to_show(options)
+    }
   }
 
   // It only reports success once the output has been written.
@@ -31,7 +35,10 @@ fn main() -> u8 {
 
   options = cli.read<Options>("labyrinths") catch e { return cli.report(e) }
   text = answer.text(options) catch e {
-    return io.report(1, "labyrinths: {system.unquoted_line(e.message)}")
+    return match e {
+      Refusal(refusal) => cli.report(cli.invalid("labyrinths", refusal.reason))
+      NothingToShow(nothing) => io.report(1, "labyrinths: {system.unquoted_line(nothing.message)}")
+    }
   }
 
   io.save_or_print(options.out?.path(), add => add(text)) catch e {

@@ -1,9 +1,9 @@
-// The commands and their options. The comments beside them are the text of --help.
+// The commands and their options, and the rings and widths that they come to. The comments on the
+// options are the text of --help.
 import cli
 import ./designs { RingCount }
 import ./features { Feature }
 import ./lawn { Span }
-import ./pegs
 import ./ring_order { RingOrder }
 import ./route { Form }
 import ./widths { Width, Widths }
@@ -22,16 +22,6 @@ pub data Options {
   out: cli.File?,            // save to this file, and don't print
   command: Command,
 }
-  where rings is none or rings == ring_count(rings, command), "--rings disagrees with --order",
-    span is none or width is none, "--lawn can't be used with --width",
-    span is not some(size) or lawn.has_room(size, ring_count(rings, command), gap),
-    "--lawn is too small for a path of one centimeter",
-    widths_for(width, span, gap, ring_count(rings, command)) is not none,
-    "--lawn is so large that its path would be wider than any --width",
-    command is not :stake(_)
-      or (widths_for(width, span, gap, ring_count(rings, command)) is some(widths)
-        and pegs.can_stake(ring_count(rings, command), widths)),
-    "the lawn would be over 1,000 m wide, which is too large to stake"
 
 pub Options is cli.Cli {
   rings as "-r --rings N",
@@ -68,12 +58,28 @@ pub Stake is cli.Cli {
   form as "--form", rank as "--rank N", order as "--order RINGS"
 }
 
-pub fn ring_count(rings: RingCount?, command: Command) -> RingCount {
-  if command is :stake(stake) and stake.order is some(order) { return order.rings.size }
-  rings else 7
+// Each option is well formed, but they can't be used together.
+pub data Refusal { reason: LogLine }
+
+pub fn Options.ring_count(self) -> RingCount {
+  if @command is :stake(stake) and stake.order is some(order) {
+    if @rings is some(typed) and typed != order.rings.size {
+      fail Refusal { reason: "--rings disagrees with --order" }
+    }
+
+    return order.rings.size
+  }
+
+  @rings else 7
 }
 
-pub fn widths_for(width: Width?, span: Span?, gap: Width, rings: RingCount) -> Widths? {
-  if span is some(size) { return lawn.fitted(size, rings, gap) }
-  Widths { path_width: width else 0.6, gap }
+pub fn Options.widths(self, rings: RingCount) -> Widths {
+  span = @span else return Widths { path_width: @width else 0.6, gap: @gap }
+  if @width is not none { fail Refusal { reason: "--lawn can't be used with --width" } }
+  if not lawn.has_room(span, rings, @gap) {
+    fail Refusal { reason: "--lawn is too small for a path of one centimeter" }
+  }
+
+  lawn.fitted(span, rings, @gap)
+    else fail Refusal { reason: "--lawn is so large that its path would be wider than any --width" }
 }
