@@ -1,18 +1,69 @@
 # Labyrinths for a Lawn
 
-Lists the ways a single path can visit up to eleven concentric rings without crossing itself, ranks
-them by their walking rhythm, and draws the best in round and square forms as SVG, with their
-walking lengths. For the one that you choose, it says where the pegs go and what materials it takes.
+This program helps you choose a labyrinth and lay it out on a lawn. A labyrinth is one winding path,
+with no choices or dead ends, that goes around each of several rings once and ends in a clearing at
+the center. The program finds every way to do that with up to eleven rings, and ranks them by how
+pleasing they are to walk. It draws the best in a round form and a square one. For the one that you
+choose, it says where the pegs go and what materials it takes.
 
-## Running it
+Each design is named by its **ring order**, which is the order in which you walk its rings. Ring 1
+is the outermost. So in `3 2 1 4`, you enter on the third ring, work outward to the first, and then
+cross to the innermost, which leads to the center. Most orders can't be walked, because the path
+would cross itself.
 
-Build it with `stet release -o out/labyrinths`. Then:
+## From a lawn to its pegs
 
-    out/labyrinths list --rings 7
-    out/labyrinths draw --rings 7 --width 0.9 --out plan.svg
-    out/labyrinths draw --rings 11 --require symmetric --prefer early-center --top 2 --out plan.svg
-    out/labyrinths stake --order "3 2 1 4" --form square
+Say that your lawn is 15 m across. First build the program:
+
+    stet release -o out/labyrinths
+
+**1. List the designs.** Unless you say otherwise, they have seven rings, with 0.3 m of grass between
+them. `--lawn` makes the path as wide as your lawn allows.
+
     out/labyrinths list --lawn 15
+
+The list begins:
+
+    42 designs found, 16 reversed duplicates set aside, 26 left.
+    A path 0.53 m wide, with 0.3 m of grass between rings, needs a lawn 15.0 m across.
+    The square form needs a square lawn of that size.
+
+    Rank  Ring order     Rhythm    Round   Square  Features
+       1  3 2 1 4 7 6 5     100  178.1 m  234.1 m  deep-entry far-finish gentle symmetric
+       2  1 6 3 4 5 2 7      88  174.4 m  234.1 m  symmetric
+       3  1 2 7 4 5 6 3      78  173.6 m  234.1 m  early-center far-finish
+
+The best here is the classical labyrinth. Rhythm is a score out of 100, and Round and Square are the
+lengths of the walk to the center in each form. [How designs are ranked](#how-designs-are-ranked)
+explains the score, the features and the reversed duplicates.
+
+**2. Draw the best.** This saves the first three, each in both forms, as an SVG picture that you can
+open in a browser.
+
+    out/labyrinths draw --lawn 15 --out plan.svg
+
+**3. Stake one out.** Pick it by its rank, and give the same options as you did for the list.
+
+    out/labyrinths stake --lawn 15 --rank 1
+
+That prints the materials to order, and a table of 18 pegs, which begins:
+
+    Ring order 3 2 1 4 7 6 5, in round form.
+    A path 0.53 m wide, with 0.3 m of grass between rings, needs a lawn 15.0 m across.
+    The clearing is 2.19 m across. It all takes 98 sq m of surface and 361 m of edging.
+
+    Peg       X      Y   Tape   Walked  Way       Pivot X  Pivot Y  Inner  Outer
+      1  -0.830  7.424  7.470    0.000  start
+      2  -0.830  5.869  5.927    1.555  straight
+      3  -1.660  4.695  4.980    3.087  left       -2.075    5.869  0.980  1.510
+      4   1.149  4.846  4.980   31.525  right       0.000    0.000  4.715  5.245
+
+Mark the lawn's center, and face it from where the entrance will be. Peg 1 goes 0.830 m to the left
+of the center and 7.424 m toward you. The path runs straight to peg 2, and then curves left to peg 3.
+To mark that curve, tie a rope at its pivot, and swing it at 0.980 m for one edge of the path and at
+1.510 m for the other. Carry on down the table to the last peg, which is at the center.
+
+## Options
 
 | Option | Meaning | Default |
 |-|-|-|
@@ -22,8 +73,8 @@ Build it with `stet release -o out/labyrinths`. Then:
 | `--gap METERS` | the width of the grass between rings | 0.3 |
 | `--require FEATURE` | leave out the designs that lack it (can be repeated) | |
 | `--prefer FEATURE` | rank the designs that have it first (can be repeated) | |
-| `-o`, `--out FILE` | save the list, the drawing or the pegs | print it |
-| `-n`, `--top N` | for `draw`, how many designs | 3 |
+| `-o`, `--out FILE` | save the list, the drawing or the pegs, replacing the file | print it |
+| `-n`, `--top N` | for `draw`, how many designs, or fewer if the ranking ends first | 3 |
 | `--from RANK` | for `draw`, the rank of the first | 1 |
 | `--form FORM` | for `stake`, `round` or `square` | round |
 | `--rank N` | for `stake`, the design that `list` has at this rank | 1 |
@@ -33,20 +84,16 @@ Each command gives the size of lawn that's needed, rounded up to the next 0.1 m.
 grass is thinner than a pixel, which is a 520th of the lawn, `draw` widens it to one pixel and says
 on the sheet that it isn't to scale.
 
-It exits with 1 if there's no design to show, 2 for a wrong option, and 3 if it can't write. If its
-reader stops early, as `head` does, it ends quietly with 141.
+A command exits with 2 for a wrong option, and otherwise with 1 if there's no design to show. It
+writes no file in either case. It exits with 3 if it can't write. If its reader stops early, as
+`head` does, it ends quietly with 141.
 
 ## Fitting it to your lawn
 
 With `--lawn`, the path is the widest that fits, in whole centimeters, for the gap and the number of
 rings. An exact fit counts. All three commands then give just what they would for that `--width`.
-So `list --lawn 15` says:
-
-    A path 0.53 m wide, with 0.3 m of grass between rings, needs a lawn 15.0 m across.
-    The square form needs a square lawn of that size.
-
-That size is still the one that's needed. It's your lawn's, unless the labyrinth leaves 0.1 m or more
-to spare: with `--lawn 16` it's 15.9 m.
+So the size that they tell you is still the one that's needed. It's your lawn's, unless the labyrinth
+leaves 0.1 m or more to spare: with `--lawn 16` it's 15.9 m.
 
 The command can't know your lawn's shape. With or without `--lawn`, the size is the round form's
 diameter, and the square form's side. So `stake --lawn 15 --form square` says that it "needs a square
@@ -59,8 +106,8 @@ couldn't give its path.
 
 ## Staking one out
 
-`stake` gives the sizes of the lawn and the clearing, the surface and edging to order, and a table
-of pegs on the path's middle line, in walking order. Its figures are in meters, to the millimeter.
+The pegs stand on the path's middle line, and the table has them in walking order. Its figures are in
+meters, to the millimeter.
 
 | Column | Meaning |
 |-|-|
@@ -71,9 +118,10 @@ of pegs on the path's middle line, in walking order. Its figures are in meters, 
 | Pivot X, Pivot Y | for a curve, where to tie the rope |
 | Inner, Outer | for a curve, the rope's lengths for the path's two edges |
 
-`--order` can pick a design that's set aside as a reversal. It sets the number of rings, and
-preferences have no effect on it. Its numbers may have any white space between or around them, such
-as the no-break spaces in pasted text.
+You can also pick a design by its ring order, as in `stake --order "3 2 1 4" --form square`, even one
+that the list sets aside as a reversed duplicate. The order sets the number of rings, and preferences
+have no effect on it. Its numbers may have any white space between or around them, such as the
+no-break spaces in pasted text.
 
 `stake` exits with 2 for an order that can't be walked, for `--order` with `--rank` or with a
 `--rings` that disagrees, and for a labyrinth over 1,000 m across. Otherwise it exits with 1 if
@@ -81,9 +129,8 @@ there's no design at the rank, or if the order lacks a required feature.
 
 ## How designs are ranked
 
-A design is the order in which its rings are walked. Ring 1 is the outermost, and the classical
-labyrinth is `3 2 1 4 7 6 5`. A step is a move from one ring to another, or the way in, or the way to
-the center.
+You can require or prefer any of these features, as in `list --require symmetric --prefer
+early-center`. A step is a move from one ring to another, or the way in, or the way to the center.
 
 | Feature | The walk |
 |-|-|
@@ -95,14 +142,17 @@ the center.
 | `symmetric` | is its own reversal |
 
 Designs that lack a required feature are dropped first. The rest are ranked by how many preferred
-features they have, and then by their rhythm, which is scored out of 100:
+features they have, counting each once, and then by their rhythm. Designs that tie are in the
+numerical order of their rings. Rhythm is scored out of 100, in three parts:
 
 - **Sway** (40): the walk swings in and out, with few runs of three steps in one direction.
 - **Variety** (30): half its steps are to a neighboring ring, and half go further.
 - **Echo** (30): its steps repeat a phrase.
 
-A design's reversal is the same walk turned inside out, as `3 2 1 4` is of `1 4 3 2`. If both have
-the required features, only the better one is shown.
+A design's reversal is the same walk turned inside out: its ring order read backward, with the rings
+counted from the center. So `3 2 1 4` is the reversal of `1 4 3 2`. If both have the required
+features, only the one that would rank higher is shown, and the other is set aside as a reversed
+duplicate.
 
 ## What's proved, and what's tested
 
