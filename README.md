@@ -156,81 +156,52 @@ duplicate.
 
 ## What's proved, and what's tested
 
-Proved, of the ring orders and their ranking, but not of the path as it's drawn or staked:
+The program is proved to pick the right designs and sizes, in any run that finishes. The sentences,
+tables and pictures that it makes from them are only tested.
 
-- Every design goes from the outside to the center, and visits every ring exactly once.
-- Turns on the same side never cross.
-- A design has a feature just when the table above says so, and each preference that it meets counts
-  once. Its sway, variety and echo equal the formulas in src/rhythm.stet, and add up to its rhythm.
-- Every design in the ranking has all the required features, whatever is preferred.
-- The ranking never has a design twice, or both a design and a different one that's its reversal.
-- Every possible design with the required features is in the ranking, or else its reversal is, and
-  would have been ranked above it.
-- No design is ranked above one that meets more preferences, or as many with a better rhythm.
-  Designs that tie are in numerical order.
+### Proved
 
-Proved, of the sizes, for any widths:
+- **The designs.** Each ring order leads from the outside to the center and visits every ring exactly
+  once. Its turns on the same side never cross. Its features are those in the table above, and its
+  rhythm follows the formulas in src/rhythm.stet.
+- **The ranking.** It's in the order described above, and holds just the designs with your required
+  features, less those whose reversal ranks higher. It never has a design twice, or both a design and
+  a different one that's its reversal.
+- **The choice.** `list` uses the ranking that you asked for, `draw` takes the ranks that you asked
+  for, and `stake` takes your design and form. That design can be walked, has your required
+  features, and is at most 1,000 m across.
+- **The sizes.** Each command uses your gap and your path's width. With `--lawn`, the path is the
+  widest that fits, in whole centimeters. The lawn that's worked out is never smaller than the
+  labyrinth, and is less than 0.1 m larger. The path or the grass is picked to be drawn wider just
+  when it's thinner than a pixel.
+- **The exit codes,** once the options have been read. A command exits with 2 just when `--rings`
+  disagrees with `--order`, `--lawn` comes with `--width` or is too small or too large for a path, or
+  the labyrinth is too large to stake. Otherwise it exits with 1 just when there's no design to show.
+  In neither case does it begin to save or print. It exits with 0 just when that has succeeded.
 
-- The size of lawn that's worked out is never smaller than the labyrinth, and is less than 0.1 m
-  larger.
-- The path or the grass is picked to be drawn wider just when it's thinner than a pixel.
-- A path's width can be worked out for any lawn with room for a path of one centimeter, unless it
-  would be more than `--width` can take.
+In these proofs, a labyrinth's size is the sum of its clearing, paths and grass. They say nothing of
+the path as it's drawn or staked, so it's only tested that the plans and the pegs keep to that size.
 
-Proved, of the commands, once their options are accepted:
+### Only tested
 
-- Each command uses the gap and the path's width that you asked for. With `--lawn`, the path is whole
-  centimeters, and the labyrinth fits on the lawn, and wouldn't if its path were a centimeter wider.
-- `list` uses the ranking for your rings, requirements and preferences.
-- `draw` picks just the ranks that `--from` and `--top` ask for, in order and as far as that ranking
-  goes. None of those designs lacks a required feature.
-- `stake` picks the design at `--rank`, or the one in `--order`, and the form that you asked for.
-  That design can be walked, has all the required features, and is at most 1,000 m across.
-- A command exits with 1 just when there's no design to show, and then it doesn't begin to save or
-  print. There's none if the ranking is empty or ends before `--from` or `--rank`. With `--order`,
-  there's none just when that design lacks a required feature.
-- A command exits with 0 just when saving or printing has succeeded.
+The plans and the pegs are tested for all 2,780 designs, in both forms, at a few fixed widths. At
+other widths, only a sample is.
 
-In these proofs, a labyrinth's size is the sum of its clearing, paths and grass. That's the round
-form's diameter and the square form's side, so the square form needs a square lawn of that size.
-That the plans and the pegs really keep to that size is only tested.
+- **The commands.** On generated command lines, their answers are compared with a simple model's,
+  and `--lawn`, up to 100 m, with trying each centimeter. Each refusal is tried, with its reason, and
+  a few ring orders with every kind of white space. Saving is tried with kills, power cuts and a
+  failing disk.
+- **The plans.** The tests measure the SVG, at points a quarter of a ring's spacing apart. The path
+  takes the rings in order, and keeps clear of itself and the clearing. Both it and the grass are at
+  least a pixel wide. Its length is the one that's told, within 0.05 m plus half a pixel.
+- **The sheet.** All that's printed beside a plan is of that design. On generated sheets, the file is
+  well-formed SVG, and nothing covers a plan or its words.
+- **The pegs.** Joined as the table says, they follow the drawn path within half a pixel plus 3 mm,
+  at points a ring's spacing apart. They stand on the lawn that's told, to within rounding, and the
+  tape and the ropes fit them. Rounding to the nearest millimeter is checked on just a few tables.
+- **The materials.** The amounts are compared with the formulas in NOTES.md. The round form's use
+  floating point, so one within about a billionth of a whole number could be rounded to either side.
 
-The proofs are about runs that finish. They cover which designs and sizes are picked, and not the
-sentences, tables and pictures that are made from them, or which options are refused. Those are only
-tested:
-
-- **Reading the options, and printing or saving.** On generated command lines, what `list` and
-  `draw` print is compared with a simple model of the ranking. That includes the list's counts,
-  scores, features and lengths, the lawn's size, and the sentence on scale. A save is tried with
-  kills, power cuts and a failing disk. The design that `stake` picks is compared with the same
-  model, and each of its refusals is tried, with its reason and exit code.
-- **White space in `--order`.** A few orders, good and bad, give the same answer with each of
-  Unicode's 25 white space characters, and with all of them at once, as with plain spaces.
-- **`--lawn`.** On generated lawns of up to 100 m, each command's output, reason and exit code are
-  those for typing the width that's found by trying each centimeter. Each of its refusals is tried.
-- **The pegs.** The tests read the table back, join the pegs as it says, and follow them beside the
-  path in the SVG. At steps of a ring's spacing, the two agree within half a pixel plus 3 mm. The
-  tape and the ropes fit the pegs and the path's true width, no peg is spare, and no two share a
-  spot. All 2,780 designs are tried in both forms at fixed widths, and a sample at generated widths.
-  Rounding to the nearest millimeter is checked on a few whole tables.
-- **The lawn's shape.** For those same designs and widths, every peg stands on a lawn of the size and
-  shape that its table gives, to within rounding. On a sample, each form's pegs also stand on the
-  lawn that `list` gives for it.
-- **The amounts.** The square form's are compared with a count in whole numbers, and the round
-  form's with the formulas in NOTES.md. The round form's are worked out in floating point, so one
-  within about a billionth of a whole number could be rounded to either side of it.
-- **The plans.** The tests read the SVG back and measure it. The path is one stroke from the edge to
-  the center, takes the rings in order, and keeps clear of itself and of the clearing, at points
-  that are a quarter of a ring's spacing apart. The path and the grass are each at least a pixel
-  wide. The clearing is the right size, the entrance and its arrow are where the path begins, and
-  each ring has its own number. The walking length is that of the path, within 0.05 m plus half a
-  pixel. All 2,780 designs are tried in both forms at fixed widths, and a sample of them at
-  generated widths, from a millimeter up.
-- **The rest of the sheet.** For every design, the rank, ring order, scores, features and chart
-  beside its plans are its own. Plans don't overlap, or run off the sheet.
-- **That a sheet is a picture.** On generated sheets, the file is well-formed SVG in the right
-  namespace, with nothing in it that hides or clips a shape. In painting order, nothing covers its
-  words, and nothing covers a plan but that plan's own parts. The width of text is estimated.
-
-No test renders the SVG, so none shows how its fonts look or whether its text fits. With a path or a
-gap of some 100,000 km, the end of the sentence on scale can run off the sheet.
+No test renders the SVG, and the width of text is estimated, so none shows how the fonts look or
+whether the text fits. With a path or a gap of some 100,000 km, the end of the sentence on scale can
+run off the sheet.
