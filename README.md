@@ -184,8 +184,8 @@ the path as it's drawn or staked, so it's only tested that the plans and the peg
 
 ### Only tested
 
-The plans and the pegs are tested for all 2,780 designs, in both forms, at a few fixed widths. At
-other widths, only a sample is.
+The plans and the pegs are tested for all 2,780 designs, in both forms, at fixed widths. At other
+widths, only a sample is.
 
 - **The commands.** On generated command lines, their answers are compared with a simple model's,
   and `--lawn`, up to 100 m, with trying each centimeter. Each refusal is tried, with its reason, and
